@@ -1,0 +1,118 @@
+// Reads a table of measurements from delimited text.
+import csv
+import unicode
+
+pub type Number = F64 where it.is_finite()
+
+// One column, with a value or a gap for each row.
+pub data Column { name: Text, values: List<Number?> }
+
+pub type Dataset { pub readonly columns: List<Column>, pub readonly row_count: Size }
+  where columns.size > 0, every column in columns { column.values.size == row_count }
+
+pub data Dialect {
+  skip: List<Text> = [],     // The names of the columns to leave out.
+  missing: List<Text> = [],  // More spellings of a gap, such as -999.
+  decimal_comma: Bool = false,
+}
+
+pub type Problem =
+  | malformed(csv.ParseError)
+  | no_columns
+  | no_such_column(name: Text)
+  | wrong_width(line: Int, found: Int, expected: Int)
+  | not_a_number(line: Int, column: Text, cell: Text)
+
+pub fn Problem.message(self) -> Text {
+  match self {
+    :malformed(error) => "line {error.line}: {error.kind.message()}"
+    :no_columns => "the table has no columns to compare"
+    :no_such_column(name) => "there's no column \"{name}\" to skip"
+    :wrong_width(line, found, expected) =>
+      "line {line} has {found.with_noun("cell", "cells")}, but the header has {expected}"
+    :not_a_number(line, column, cell) =>
+      "line {line}: \"{cell}\" in column \"{column}\" isn't a number (see --missing and --skip)"
+  }
+}
+
+const usual_gaps: List<Text> = ["", "NA", "N/A", "#N/A", "NaN", "null", "None", "?", "-", "."]
+
+type Cell = number(Number) | gap | other
+
+fn Dialect.parse_cell(self, cell: Str) -> Cell {
+  if @missing.any(spelling => spelling == cell) { return :gap }
+  if @parse_number(cell) is some(number) { return :number(number) }
+  if usual_gaps.any(spelling => spelling.equals_no_case_ascii(cell)) { :gap } else { :other }
+}
+
+fn Dialect.parse_number(self, cell: Str) -> F64? {
+  if not @decimal_comma { return cell.to_float() }
+
+  // Beside decimal commas, a point separates thousands, so 1.500 mustn't be read as 1.5.
+  if cell.has('.') { none } else { cell.replace(",", ".").to_float() }
+}
+
+// Returns a name for each column. Blank and repeated names are told apart by their positions.
+fn column_names(header: [Text]) -> List<Text> {
+  names = header.map(cell => unicode.trim(cell))
+  List.filled_by(names.size, at => {
+    name = names[at]
+    if name.is_empty() { return "column {at + 1}" }
+    if names.count(other => other == name) > 1 { "{name} (column {at + 1})" } else { name }
+  })
+}
+
+// A column that's being read from the cell at `position` in each row.
+type Draft { position: Size, column: Column, first_problem: Problem? = none }
+
+fn Draft.add(edit self, row: [Text], line: Int, dialect: Dialect) {
+  cell = unicode.trim(row[@position])
+  parsed = dialect.parse_cell(cell)
+  @column.values.push(if parsed is :number(number) { number } else { none })
+  if parsed is :other and @first_problem is none {
+    @first_problem = :not_a_number(line, @column.name, cell)
+  }
+}
+
+// A column that's all text is kept, with no values. Text among numbers is refused, because leaving
+// out cells such as "<0.5" or "1,200" would bias the column's scores.
+fn Draft.finish(take self) -> Column {
+  if @first_problem is some(problem) and @column.has_numbers() { fail problem }
+  @column
+}
+
+pub fn Column.has_numbers(self) -> Bool { @values.any(value => value is not none) }
+
+// The first row names the columns.
+pub fn parse(text: Str, dialect: Dialect = Dialect {}) -> Dataset {
+  var reader = csv.reader(text, csv.guess_separator(text))
+  if not next_row(edit reader) { fail Problem.no_columns }
+  names = column_names(reader.row)
+  for name in dialect.skip {
+    if not names.has(name) { fail Problem.no_such_column(name) }
+  }
+
+  var drafts = List<Draft>(), row_count = 0
+  for position, name in names {
+    if dialect.skip.has(name) { continue }
+    drafts.push(Draft { position, column: Column { name, values: [] } })
+  }
+
+  if drafts.is_empty() { fail Problem.no_columns }
+  while next_row(edit reader) {
+    if reader.row.size != names.size {
+      fail Problem.wrong_width(reader.line, reader.row.size, names.size)
+    }
+
+    for edit draft in drafts { draft.add(reader.row, reader.line, dialect) }
+    row_count += 1
+  }
+
+  var columns = List<Column>()
+  for draft in take drafts { columns.push(draft.finish()) }
+  Dataset { columns, row_count }
+}
+
+fn next_row(edit reader: csv.Reader) -> Bool {
+  reader.next() catch error { fail Problem.malformed(error) }
+}

@@ -1,0 +1,65 @@
+import tasks
+
+fn names(text: Str, dialect: Dialect = Dialect {}) -> List<Text> {
+  parse(text, dialect).columns.map(column => column.name)
+}
+
+fn first_values(text: Str, dialect: Dialect = Dialect {}) -> List<Number?> {
+  parse(text, dialect).columns[0].values
+}
+
+fn refusal(text: Str, dialect: Dialect = Dialect {}) -> Text {
+  _ = parse(text, dialect) catch problem { return problem.message() }
+  "accepted"
+}
+
+test "numbers and gaps are read row by row" {
+  expect first_values("a,b\n1,0\n,0\n -2.5e1 ,0\nna,0\n") == [1.0, none, -25.0, none]
+  expect parse("a,b\n1,2\n\n3,4").row_count == 2
+}
+
+test "the separator is found" {
+  separator = each(",", ";", "\t", "|")
+  expect names("\u{feff}a{separator}b\r\n1{separator}2\r\n") == ["a", "b"]
+}
+
+test "blank and repeated names are told apart" {
+  expect names(",x,\"y, z\", x\n") == ["column 1", "x (column 2)", "y, z", "x (column 4)"]
+}
+
+test "a column of text is kept, with no values" {
+  expect first_values("id,a\nann,1\nbob,2\n") == [none, none]
+}
+
+test "text among numbers is refused, unless it's skipped or named as a gap" {
+  text = "a,b\n<0.5,1\n2,2\n"
+  expect refusal(text) == `line 2: "<0.5" in column "a" isn't a number (see --missing and --skip)`
+  expect names(text, Dialect { skip: ["a"] }) == ["b"]
+  expect first_values(text, Dialect { missing: ["<0.5"] }) == [none, 2.0]
+}
+
+test "a number can stand for a gap" {
+  expect first_values("a,b\n-999,1\n2,2\n", Dialect { missing: ["-999"] }) == [none, 2.0]
+}
+
+test "only finite numbers are numbers" {
+  expect parse("a,b\n1,1\n{each("inf", "-Infinity", "1e999")},2\n") fails :not_a_number(3, _, _)
+}
+
+test "decimal commas are read on request, and then points aren't" {
+  dialect = Dialect { decimal_comma: true }
+  expect first_values("a;b\n1,5;2\n3;4\n", dialect) == [1.5, 3.0]
+  expect parse("a;b\n1,5;2\n1.500;4\n", dialect) fails :not_a_number(3, _, _)
+}
+
+test "a damaged table is refused" {
+  expect refusal("") == "the table has no columns to compare"
+  expect refusal("a\n1\n", Dialect { skip: ["a"] }) == "the table has no columns to compare"
+  expect refusal("a\n1\n", Dialect { skip: ["b"] }) == `there's no column "b" to skip`
+  expect refusal("a,b\n1,2\n3\n") == "line 3 has 1 cell, but the header has 2"
+  expect refusal("a,b\n1,\"2\n") == "line 2: a quote isn't closed"
+}
+
+test "no text makes the reader panic or hang" (text: Text) {
+  _ = tasks.isolated(limits: tasks.Limits { cpu: :total(5s) }, () => refusal("a,b\n{text}"))
+}
