@@ -8,6 +8,11 @@ pub type Correlation = F64 where -1.0 <= it <= 1.0
 // Two points always lie on a line, so a score needs at least three.
 pub type MinRows = Int where it >= 3
 
+pub table Method | title: Str {
+  pearson        | "Pearson"
+  spearman       | "Spearman"
+}
+
 pub type Score = known(Correlation) | too_few_rows | no_variation
 pub data Pair { score: Score, shared_rows: Size }
 
@@ -28,17 +33,23 @@ spec fn is_flat(column: [Number?], other: [Number?]) -> Bool {
   }
 }
 
+// Whether `pair` is unknown just if it has too few shared rows or no variation, and says which.
+spec fn is_marked_rightly(pair: Pair, a: [Number?], b: [Number?], min_rows: Int) -> Bool {
+  has_rows = shared_count(a, b, a.size) >= min_rows
+  pair.shared_rows == shared_count(a, b, a.size) and match pair.score {
+    :too_few_rows => not has_rows
+    :no_variation => has_rows and (is_flat(a, b) or is_flat(b, a))
+    :known(_) => has_rows and not is_flat(a, b) and not is_flat(b, a)
+  }
+}
+
 // The values that `column` has in the rows where `other` has one too.
 fn shared_values(column: [Number?], other: [Number?]) -> List<F64> {
   require column.size == other.size
 
-  claim result.size == shared_count(column, other, column.size)
-
   var values = List<F64>()
   values.reserve(column.size)
   for row, cell in column {
-    invariant values.size == shared_count(column, other, row)
-
     if cell is some(value) and other[row] is not none { values.push(value) }
   }
 
@@ -92,29 +103,90 @@ fn pearson(take xs: List<F64>, take ys: List<F64>) -> Correlation {
   r.clamp(-1.0, 1.0)  // Rounding can take a perfect correlation just past 1.
 }
 
-fn compare(a: [Number?], b: [Number?], min_rows: MinRows) -> Pair {
+// A column that's ready to be compared. For Spearman's method it's sorted once, not for each pair.
+type Series { values: [Number?], rising_rows: List<Size>? }
+
+fn Series.new(values: [Number?], method: Method) -> Series {
+  match method {
+    :pearson => Series { values, rising_rows: none }
+    :spearman => Series { values, rising_rows: rising_rows(values) }
+  }
+}
+
+// The rows that have a value, from the lowest value to the highest.
+fn rising_rows(column: [Number?]) -> List<Size> {
+  var rows = List<Size>()
+  for row, cell in column {
+    if cell is not none { rows.push(row) }
+  }
+
+  rows.sort_by(row => column[row] else panic("gaps were left out"))
+  rows
+}
+
+// Like `shared_values`, but gives each value's rank among them. Ties get the mean of their ranks.
+fn shared_ranks(column: [Number?], rising: [Size], other: [Number?]) -> List<F64> {
+  rows = rising.filter(row => other[row] is not none)
+  var ranks = List<Number?>.filled(column.size, none), start = 0
+  while start < rows.size {
+    var end = start + 1
+    while end < rows.size and column[rows[end]] == column[rows[start]] { end += 1 }
+    for row in rows[start..end] { ranks[row] = F64(start + 1 + end) / 2.0 }
+    start = end
+  }
+
+  shared_values(ranks, other)
+}
+
+// The numbers that stand for this column when it's compared with `other`.
+fn Series.sample(self, other: Series) -> List<F64> {
+  if @rising_rows is some(rising) { return shared_ranks(@values, rising, other.values) }
+  shared_values(@values, other.values)
+}
+
+fn count_shared(a: [Number?], b: [Number?]) -> Size {
   require a.size == b.size
 
-  claim result.shared_rows == shared_count(a, b, a.size)
-  claim (result.score is :too_few_rows) == (result.shared_rows < min_rows)
-  claim (result.score is :known(_))
-    == (result.shared_rows >= min_rows and not is_flat(a, b) and not is_flat(b, a))
+  claim result == shared_count(a, b, a.size)
 
-  xs = shared_values(a, b)
-  ys = shared_values(b, a)
-  shared_rows = xs.size
+  var count = 0
+  for row, cell in a {
+    invariant count == shared_count(a, b, row)
+
+    if cell is not none and b[row] is not none { count += 1 }
+  }
+
+  count
+}
+
+fn compare(a: Series, b: Series, min_rows: MinRows) -> Pair {
+  require a.values.size == b.values.size
+
+  claim is_marked_rightly(result, a.values, b.values, min_rows)
+
+  shared_rows = count_shared(a.values, b.values)
   if shared_rows < min_rows { return Pair { score: :too_few_rows, shared_rows } }
-  if not varies(a, b) or not varies(b, a) { return Pair { score: :no_variation, shared_rows } }
-  Pair { score: :known(pearson(xs, ys)), shared_rows }
+  if not varies(a.values, b.values) or not varies(b.values, a.values) {
+    return Pair { score: :no_variation, shared_rows }
+  }
+
+  Pair { score: :known(pearson(a.sample(b), b.sample(a))), shared_rows }
 }
 
 // Every pair of columns. Only one triangle is stored, so the two halves can't disagree.
 pub type Matrix { triangle: List<List<Pair>> }
 
-pub fn Matrix.new(dataset: Dataset, min_rows: MinRows) -> Matrix {
-  columns = dataset.columns
+pub fn Matrix.new(dataset: Dataset, method: Method, min_rows: MinRows) -> Matrix {
+  claim result.triangle.size == dataset.columns.size
+  claim every a, row in result.triangle {
+    row.size == a + 1 and every b, pair in row {
+      is_marked_rightly(pair, dataset.columns[a].values, dataset.columns[b].values, min_rows)
+    }
+  }
+
+  columns = dataset.columns.map(column => Series(column.values, method))
   triangle = parallel.filled_by(columns.size, a => {
-    List.filled_by(a + 1, b => compare(columns[a].values, columns[b].values, min_rows))
+    List.filled_by(a + 1, b => compare(columns[a], columns[b], min_rows))
   })
 
   Matrix { triangle }

@@ -1,7 +1,7 @@
 import ./dataset
 
-fn pair_in(text: Str, min_rows: MinRows = 3) -> Pair {
-  Matrix(dataset.parse("a,b\n" + text.replace(" ", "\n")), min_rows).pair(0, 1)
+fn pair_in(text: Str, min_rows: MinRows = 3, method: Method = :pearson) -> Pair {
+  Matrix(dataset.parse("a,b\n" + text.replace(" ", "\n")), method, min_rows).pair(0, 1)
 }
 
 fn Pair.is_near(self, expected: F64) -> Bool {
@@ -44,9 +44,18 @@ test "the unit and the origin don't matter, at any size" {
   expect pair_in("{a},2 {b},1 {c},4 {d},3 {e},5").is_near(0.8)
 }
 
-test "any finite values give a score or an unknown" (rows: List<(Number?, Number?)>) {
-  pair = compare(rows.map(row => row.0), rows.map(row => row.1), 3)
+test "any finite values give a score or an unknown" (
+  rows: List<(Number?, Number?)>,
+  method: Method,
+) {
+  (a, b) = (rows.map(row => row.0), rows.map(row => row.1))
+  pair = compare(Series(a, method), Series(b, method), 3)
   expect pair.score is not :known(r) or r.is_finite()
+}
+
+test "Spearman's score sees any steady rise as perfect, and ranks only the shared rows" {
+  expect pair_in("1,1 2,10 3,1000 4,1e9", method: :spearman).is_near(1.0)
+  expect pair_in("1,2 2,1 2.5, 2.6, 3,4 4,3 5,5", method: :spearman).is_near(0.8)
 }
 
 type Small = Int where -3 <= it <= 3
@@ -62,21 +71,32 @@ fn plain_score(points: [(Int, Int)]) -> Score {
   if xx == 0 or yy == 0 { :no_variation } else { :known(F64(xy) / F64(xx * yy).sqrt()) }
 }
 
+// Twice the rank of `value`, less 1, which is a whole number even for a tie.
+fn plain_rank(value: Int, among: [Int]) -> Int {
+  2 * among.count(other => other < value) + among.count(other => other == value)
+}
+
+fn plain_ranks(points: [(Int, Int)]) -> List<(Int, Int)> {
+  (xs, ys) = (points.map(p => p.0), points.map(p => p.1))
+  points.map(p => (plain_rank(p.0, xs), plain_rank(p.1, ys)))
+}
+
 fn cell_text(cell: Small?) -> Text {
   if cell is some(value) { "{value}" } else { "NA" }
 }
 
-test "every pair matches the textbook formula" (rows: List<[Small?; 3]>) {
+test "every pair matches the textbook formula" (rows: List<[Small?; 3]>, method: Method) {
   lines = rows.map(row => row.map(cell => cell_text(cell)).join(","))
-  matrix = Matrix(dataset.parse("a,b,c\n" + lines.join("\n")), 3)
+  matrix = Matrix(dataset.parse("a,b,c\n" + lines.join("\n")), method, 3)
   for a in 0..3 {
     for b in 0..3 {
       points: List<(Int, Int)> = rows.filter_map(row => (Int(try row[a]), Int(try row[b])))
       pair = matrix.pair(a, b)
       expect pair.shared_rows == points.size
-      match plain_score(points) {
+      expected = plain_score(if method is :spearman { plain_ranks(points) } else { points })
+      match expected {
         :known(r) => expect pair.is_near(r)
-        else => expect pair.score == plain_score(points)
+        else => expect pair.score == expected
       }
     }
   }
