@@ -18,6 +18,9 @@ pub fn Likeness.distance(self, r: Correlation) -> Distance {
   ((1.0 - similarity) * F64(unit)).round().to_int() else panic("a correlation is finite")
 }
 
+// The |r| or r that a distance stands for.
+pub fn similarity(distance: Distance) -> F64 { F64(unit - distance) / F64(unit) }
+
 // The distance between every two columns, or none where their correlation is unknown.
 pub type Distances { rows: List<List<Distance?>> }
 
