@@ -1,0 +1,78 @@
+// Takes a table through each step: scores, clusters, flips and the cut.
+import printf
+import ./correlation { Correlation, Matrix, Method, MinRows, Pair }
+import ./cutting { Run }
+import ./dataset { Dataset }
+import ./distance { Distance, Likeness }
+import ./linkage
+import ./ordering
+import ./tree { Tree }
+
+pub type Cut = automatic | groups(Int) | at(Correlation)
+
+pub data Recipe {
+  method: Method = :pearson,
+  likeness: Likeness = :strength,
+  min_rows: MinRows = 5,
+  cut: Cut = :automatic,
+}
+
+// Everything that's shown comes from the one order of the tree's leaves.
+pub type Analysis {
+  pub readonly recipe: Recipe,
+  pub readonly names: List<Text>,
+  pub readonly row_count: Size,
+  pub readonly matrix: Matrix,
+  pub readonly tree: Tree,
+  pub readonly level: Distance,
+  pub readonly runs: List<Run>,
+}
+  claim every column: Size {
+    @tree.columns().count_of(column) == if column < @names.size { 1 } else { 0 }
+  }
+  claim @runs.flat_map(run => run) == @tree.columns()
+
+pub fn analyze(dataset: Dataset, recipe: Recipe) -> Analysis {
+  claim if succeeds { result.names == dataset.columns.map(column => column.name) }
+
+  matrix = Matrix(dataset, recipe.method, recipe.min_rows)
+  distances = distance.of_matrix(matrix, recipe.likeness)
+  tree = ordering.flip_branches(linkage.cluster(distances), distances)
+  level = match recipe.cut {
+    :automatic => cutting.pick_level(tree, distances)
+    :groups(count) => cutting.level_for_groups(tree, count)
+    :at(r) => recipe.likeness.distance(r)
+  }
+
+  names = dataset.columns.map(column => column.name)
+  runs = cutting.cut(tree, level)
+  Analysis { recipe, names, row_count: dataset.row_count, matrix, tree, level, runs }
+}
+
+// A line for each column, in order: its group's number, or - if it's alone, then a tab and its
+// name.
+pub fn Analysis.listing(self) -> Text {
+  var lines = "", groups = 0
+  for run in @runs {
+    if cutting.is_group(run) { groups += 1 }
+    label = if cutting.is_group(run) { "{groups}" } else { "-" }
+    for column in run {
+      lines.add("{label}\t{printf.replace_control_chars(@names[column])}\n")
+    }
+  }
+
+  lines
+}
+
+// Why a column can't be scored even against itself, or none if it can.
+pub fn Analysis.warning(self, column: Size) -> Text? {
+  own = @matrix.pair(column, column)
+  reason: Text = match own.score {
+    :known(_) => return none
+    :no_variation => "never varies"
+    :too_few_rows if own.shared_rows == 0 => "has no numbers"
+    :too_few_rows => "has fewer than {@recipe.min_rows} numbers"
+  }
+
+  "column \"{@names[column]}\" {reason}, so its pairs are unknown"
+}
