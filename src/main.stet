@@ -6,13 +6,15 @@ import ./analysis { Cut, Recipe }
 import ./correlation { Correlation, Method, MinRows }
 import ./dataset { Dialect }
 import ./distance { Likeness }
+import ./picture
 
 type GroupCount = Int where it >= 1
 
-// Lists the groups of related columns in a table.
+// Draws a table's correlations as an SVG heat map, with related columns in blocks beside a tree.
 data Options {
   file: cli.FileOrDash?,      // a CSV or TSV table with a header row (default: standard input)
   out: cli.File?,             // where to save the result (default: standard output)
+  list: Bool,                 // list the columns and their groups in place of the picture
   method: Method = :pearson,  // how to score a pair
   signed: Bool,               // keep columns that move in opposite directions apart
   min_rows: MinRows = 5,      // a pair that shares fewer rows is unknown
@@ -94,7 +96,7 @@ fn run(options: Options) {
     if found.warning(column) is some(warning) { say(warning) }
   }
 
-  text = found.listing()
+  text = if options.list { found.listing() } else { picture.svg(found) }
   io.save_or_print(output, add => add(text)) catch e { fail lost_output("{e}") }
 }
 

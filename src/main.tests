@@ -23,16 +23,27 @@ fn refusal(exit_code: Int, message: Str) -> CommandResult {
 }
 
 fn group_labels(options: Str) -> Text {
-  run_command("in {options}").stdout.lines().map(line => line[..1]).sorted().join("")
+  run_command("in --list {options}").stdout.lines().map(line => line[..1]).sorted().join("")
 }
 
 test "the groups are listed from a file or standard input, to a file or standard output"
     with scenarios {
   with_tool(() => {
-    expect run_command("in") == CommandResult { stdout: two_groups }
-    expect run_command(each("", "-"), input: weather) == CommandResult { stdout: two_groups }
-    expect run_command("in -o out") == CommandResult {}
+    expect run_command("in --list") == CommandResult { stdout: two_groups }
+    expect run_command(each("--list", "--list -"), input: weather)
+      == CommandResult { stdout: two_groups }
+    expect run_command("in --list -o out") == CommandResult {}
     expect read_file("out") == two_groups
+  })
+}
+
+test "the picture is printed or saved" with scenarios {
+  with_tool(() => {
+    printed = run_command("in")
+    expect printed.exit_code == 0 and printed.stderr == ""
+    expect printed.stdout.starts_with("<svg ") and printed.stdout.ends_with("</svg>\n")
+    expect run_command("in -o out") == CommandResult {}
+    expect read_file("out") == printed.stdout
   })
 }
 
@@ -52,8 +63,10 @@ test "options change the groups" with scenarios {
 
 test "columns that can't be scored are kept, and each gets a warning" with scenarios {
   with_tool(() => {
-    result =
-      run_command("--min-rows 3 --decimal-comma", input: "id;flat;few\na;1,5;1\nb;1,5;\nc;1,5;2\n")
+    result = run_command(
+      "--list --min-rows 3 --decimal-comma",
+      input: "id;flat;few\na;1,5;1\nb;1,5;\nc;1,5;2\n",
+    )
     expect result.exit_code == 0
       and result.stdout.lines().sorted() == ["-\tfew", "-\tflat", "-\tid"]
     expect result.stderr.lines() == [

@@ -20,12 +20,12 @@ expect_text() {
 
 printf 'a,b\n1,2\n2,4\n3,6\n4,8\n5,9\n' > in
 printf '1\ta\n1\tb\n' > expected
-expect_exit 0 "$PROGRAM" in
+expect_exit 0 "$PROGRAM" --list in
 diff expected out
 
-cat in | expect_exit 0 "$PROGRAM"
+cat in | expect_exit 0 "$PROGRAM" --list
 diff expected out
-expect_exit 0 "$PROGRAM" < in
+expect_exit 0 "$PROGRAM" --list < in
 diff expected out
 
 # The table is safe under any name, and when it's redirected.
