@@ -49,16 +49,32 @@ pub fn analyze(dataset: Dataset, recipe: Recipe) -> Analysis {
   Analysis { recipe, names, row_count: dataset.row_count, matrix, tree, level, runs }
 }
 
+// A cluster of two or more columns. It covers the places from `start` up to `end` in the order.
+pub data Group { number: Int, start: Int, end: Int }
+
+pub fn Analysis.groups(self) -> List<Group> {
+  var groups = List<Group>(), start = 0
+  for run in @runs {
+    end = start + run.size
+    if cutting.is_group(run) { groups.push(Group { number: groups.size + 1, start, end }) }
+    start = end
+  }
+
+  groups
+}
+
+pub fn group_at(groups: [Group], place: Int) -> Group? {
+  groups.first_where(group => group.start <= place < group.end)
+}
+
 // A line for each column, in order: its group's number, or - if it's alone, then a tab and its
 // name.
 pub fn Analysis.listing(self) -> Text {
-  var lines = "", groups = 0
-  for run in @runs {
-    if cutting.is_group(run) { groups += 1 }
-    label = if cutting.is_group(run) { "{groups}" } else { "-" }
-    for column in run {
-      lines.add("{label}\t{printf.replace_control_chars(@names[column])}\n")
-    }
+  groups = @groups()
+  var lines = ""
+  for place, column in @tree.columns() {
+    label = group_at(groups, place).map(group => "{group.number}") else "-"
+    lines.add("{label}\t{printf.replace_control_chars(@names[column])}\n")
   }
 
   lines

@@ -18,6 +18,14 @@ pub fn Likeness.distance(self, r: Correlation) -> Distance {
   ((1.0 - similarity) * F64(unit)).round().to_int() else panic("a correlation is finite")
 }
 
+pub fn Likeness.farthest(self) -> Distance {
+  if self is :strength { unit } else { 2 * unit }
+}
+
+pub fn Likeness.symbol(self) -> Str {
+  if self is :strength { "|r|" } else { "r" }
+}
+
 // The |r| or r that a distance stands for.
 pub fn similarity(distance: Distance) -> F64 { F64(unit - distance) / F64(unit) }
 

@@ -1,6 +1,6 @@
-// Draws the matrix, with the columns' names along two of its sides.
+// Draws the matrix, with its groups outlined and the columns' names along two of its sides.
 import markup
-import ./analysis { Analysis }
+import ./analysis { Analysis, Group, group_at }
 import ./correlation { Correlation, Pair }
 import ./frame { Frame }
 import ./palette
@@ -50,16 +50,53 @@ pub fn cells(found: Analysis, frame: Frame) -> Html {
   "<g id='cells' font-size='10' text-anchor='middle' shape-rendering='crispEdges'>\n{rows}</g>\n"
 }
 
-// How far the names are from the matrix.
-pub const name_offset = 6
+// Each outline has a white edge, so that it shows on dark cells too.
+pub fn outlines(groups: [Group], frame: Frame) -> Html {
+  squares: List<Html> = groups.map(group => outline(group, frame))
+  """
+    <g id="halos" fill="none" stroke="#fff" stroke-width="4">
+    {squares}</g>
+    <g id="blocks" fill="none" stroke="#111" stroke-width="2">
+    {squares}</g>
 
-pub fn names(found: Analysis, frame: Frame) -> Html {
+    """
+}
+
+fn outline(group: Group, frame: Frame) -> Html {
+  (corner, size) = (group.start * frame.cell, (group.end - group.start) * frame.cell)
+  "<rect x='{corner}' y='{corner}' width='{size}' height='{size}'/>\n"
+}
+
+const band_offset = 5
+const band_width = 17
+
+// How far the names are from the matrix.
+pub const name_offset = band_offset + band_width + 5
+
+// A numbered band beside a group's rows, and another below its columns.
+pub fn bands(group: Group, frame: Frame) -> Html {
+  (start, length) = (group.start * frame.cell + 1, (group.end - group.start) * frame.cell - 2)
+  (edge, color) = (frame.side + band_offset, palette.of_group(group.number))
+  (along, across) = (F64(start) + F64(length) / 2.0, F64(edge) + F64(band_width) / 2.0)
+  """
+    <g font-size="10" font-weight="bold" text-anchor="middle" fill="#fff">
+    <rect x="{edge}" y="{start}" width="{band_width}" height="{length}" rx="3" fill="{color}"/>
+    <rect x="{start}" y="{edge}" width="{length}" height="{band_width}" rx="3" fill="{color}"/>
+    <text x="{across}" y="{along}" dy=".35em">{group.number}</text>
+    <text x="{along}" y="{across}" dy=".35em">{group.number}</text>
+    </g>
+
+    """
+}
+
+pub fn names(found: Analysis, groups: [Group], frame: Frame) -> Html {
   var rows = List<Html>(), columns = List<Html>()
   edge = frame.side + name_offset
   for place, column in found.tree.columns() {
     (name, middle) = (found.names[column], frame.middle(place))
-    rows.push("<text x='{edge}' y='{middle}' dy='.35em'>{name}</text>\n")
-    columns.push("<text x='{-edge}' y='{middle}' dy='.35em'>{name}</text>\n")
+    color = palette.of_group(group_at(groups, place)?.number)
+    rows.push("<text x='{edge}' y='{middle}' dy='.35em' fill='{color}'>{name}</text>\n")
+    columns.push("<text x='{-edge}' y='{middle}' dy='.35em' fill='{color}'>{name}</text>\n")
   }
 
   """

@@ -9,11 +9,21 @@ const ramp = [
   0xfddbc7, 0xf4a582, 0xd6604d, 0xb2182b, 0x67001f,
 ]
 
-fn blend(from: Int, to: Int, share: F64) -> Color {
+// These are dark enough for text on white, and unlike the ramp's red and blue.
+const group_hues = [0x1b7f5c, 0xb86200, 0x6f4fb3, 0x5f7a00, 0xb5338a, 0x007c91, 0x85592b]
+
+fn from_hex(rgb: Int) -> Color { colors.rgb(u8(rgb >> 16), u8.wrap(rgb >> 8), u8.wrap(rgb)) }
+
+// The color of the group with this number, or gray for what's in no group.
+pub fn of_group(number: Int?) -> Color {
+  from_hex(if number is some(n) { group_hues[(n - 1) % group_hues.size] } else { 0x555555 })
+}
+
+fn blend(from: Color, to: Color, share: F64) -> Color {
   colors.rgb(
-    blend_channel(from >> 16, to >> 16, share),
-    blend_channel((from >> 8) & 0xff, (to >> 8) & 0xff, share),
-    blend_channel(from & 0xff, to & 0xff, share),
+    blend_channel(from.red(), to.red(), share),
+    blend_channel(from.green(), to.green(), share),
+    blend_channel(from.blue(), to.blue(), share),
   )
 }
 
@@ -24,12 +34,12 @@ fn blend_channel(from: Int, to: Int, share: F64) -> u8 {
 pub fn shade(r: Correlation) -> Color {
   place = (r + 1.0) / 2.0 * F64(ramp.size - 1)
   step = place.to_int_clamped(0, ramp.size - 2)
-  blend(ramp[step], ramp[step + 1], place - F64(step))
+  blend(from_hex(ramp[step]), from_hex(ramp[step + 1]), place - F64(step))
 }
 
 // A color for text on `shade(r)`.
 pub fn ink_on(r: Correlation) -> Color {
-  if r.abs() > 0.6 { colors.rgb(255, 255, 255) } else { colors.rgb(34, 34, 34) }
+  if r.abs() > 0.6 { from_hex(0xffffff) } else { from_hex(0x222222) }
 }
 
 test "the scale runs from blue through near white to red" {

@@ -1,6 +1,7 @@
 // These tests read the SVG back, and check what a viewer would see.
 import ./analysis { Recipe }
 import ./dataset
+import ./distance { Likeness }
 import ./palette
 
 fn draw(text: Str) -> Text {
@@ -68,6 +69,59 @@ test "each cell has the shade of the two columns that are named beside it" (shee
   }
 
   expect seen.size == cells.size == sheet.width * sheet.width
+}
+
+test "the outlines are squares on the diagonal, around just the groups" (sheet: Sheet) {
+  found = analysis.analyze(dataset.parse(sheet.csv()), Recipe { min_rows: 3 })
+  picture = svg(found)
+  labels = elements(picture, "row-names", "text")
+  outlined = elements(picture, "blocks", "rect").map(block => {
+    (top, size) = (number(block, "y"), number(block, "height"))
+    expect number(block, "x") == top and number(block, "width") == size
+    labels.filter(label => top < number(label, "y") < top + size).map(label => content(label))
+  })
+
+  expect outlined == found.runs.filter(run => run.size > 1).map(run => run.map(at => "c{at}"))
+}
+
+data Stroke { from: F64, to: F64, at: F64 }
+
+// The level strokes of the drawn tree, and its upright ones.
+fn strokes(picture: Str) -> (List<Stroke>, List<Stroke>) {
+  var arms = List<Stroke>(), bars = List<Stroke>()
+  for path in elements(picture, "tree", "path") {
+    route = attribute(path, "d")
+    ["M", x1, y1, "H", x, "V", y2, "H", x2] = route.words().list() else panic("it's a bracket")
+    [foot1, top, bar, bottom, foot2] =
+      [x1, y1, x, y2, x2].map(n => n.to_float() else panic("a number")) else panic("there are five")
+    arms += [Stroke { from: bar, to: foot1, at: top }, Stroke { from: bar, to: foot2, at: bottom }]
+    bars.push(Stroke { from: top, to: bottom, at: bar })
+  }
+
+  (arms, bars)
+}
+
+test "the drawn tree reaches each row, and no two strokes cross" (
+  sheet: Sheet,
+  likeness: Likeness,
+) {
+  picture = svg(analysis.analyze(dataset.parse(sheet.csv()), Recipe { min_rows: 3, likeness }))
+  (arms, bars) = strokes(picture)
+  expect bars.size == sheet.width - 1
+  for arm in arms {
+    expect arm.from <= arm.to
+    expect not bars.any(bar => arm.from < bar.at < arm.to and bar.from <= arm.at <= bar.to)
+  }
+
+  for label in elements(picture, "row-names", "text") {
+    expect sheet.width == 1 or arms.any(arm => arm.at == number(label, "y") and arm.to == -6.0)
+  }
+}
+
+test "the cut's line crosses one branch for each cluster" {
+  picture = draw("a,b,c,d,id\n1,1,5,6,x\n2,3,1,1,y\n3,3,9,9,z\n4,5,2,3,w\n")
+  x = number(elements(picture, "cut", "line")[0], "x1")
+  expect strokes(picture).0.count(arm => arm.from < x < arm.to) == 3
 }
 
 test "a cell's tooltip gives its score, or why it has none" {
