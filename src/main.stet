@@ -12,17 +12,18 @@ type GroupCount = Int where it >= 1
 
 // Draws a table's correlations as an SVG heat map, with related columns in blocks beside a tree.
 data Options {
-  file: cli.FileOrDash?,      // a CSV or TSV table with a header row (default: standard input)
-  out: cli.File?,             // where to save the result (default: standard output)
-  list: Bool,                 // list the columns and their groups in place of the picture
+  file: cli.FileOrDash?,  // a CSV or TSV table with a header row (default: standard input)
+  out: cli.File?,  // where to save the result (default: standard output)
+  list: Bool,  // list the columns and their groups in place of the picture
+  title: Text = picture.default_title,  // the heading of the picture
   method: Method = :pearson,  // how to score a pair
-  signed: Bool,               // keep columns that move in opposite directions apart
-  min_rows: MinRows = 5,      // a pair that shares fewer rows is unknown
-  groups: GroupCount?,        // cut the tree where it has N groups
-  cut: Correlation?,          // cut the tree at a mean correlation of R
-  skip: List<Text>,           // leave out this column
-  missing: List<Text>,        // read this text as a gap, as in --missing -999
-  decimal_comma: Bool,        // read 1,5 as one and a half
+  signed: Bool,  // keep columns that move in opposite directions apart
+  min_rows: MinRows = 5,  // a pair that shares fewer rows is unknown
+  groups: GroupCount?,  // cut the tree where it has N groups
+  cut: Correlation?,  // cut the tree at a mean correlation of R
+  skip: List<Text>,  // leave out this column
+  missing: List<Text>,  // read this text as a gap, as in --missing -999
+  decimal_comma: Bool,  // read 1,5 as one and a half
 }
   where groups is none or cut is none, "--groups and --cut can't be used together",
     signed or (cut else 0.0) >= 0.0, "a negative --cut needs --signed"
@@ -96,7 +97,7 @@ fn run(options: Options) {
     if found.warning(column) is some(warning) { say(warning) }
   }
 
-  text = if options.list { found.listing() } else { picture.svg(found) }
+  text = if options.list { found.listing() } else { picture.svg(found, options.title) }
   io.save_or_print(output, add => add(text)) catch e { fail lost_output("{e}") }
 }
 

@@ -47,6 +47,17 @@ test "the picture is printed or saved" with scenarios {
   })
 }
 
+test "the heading says what was done" with scenarios {
+  with_tool(() => {
+    printed = run_command("in --title 'Wind & rain' --method spearman --signed --min-rows 4").stdout
+    expect printed.contains(">Wind &amp; rain</text>")
+    expect printed.contains(
+      ">4 columns, 6 rows, 1 group. Spearman correlation (r), clustered by r.<"
+    )
+    expect printed.contains(">unknown: under 4 shared rows, or no variation<")
+  })
+}
+
 test "options change the groups" with scenarios {
   with_tool(() => {
     expect group_labels("--signed") == "--11"

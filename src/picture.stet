@@ -3,14 +3,18 @@ import markup
 import ./analysis { Analysis }
 import ./dendrogram
 import ./frame { Frame, margin }
+import ./heading { Heading }
 import ./heat_map
 
-pub fn svg(found: Analysis) -> Text {
+pub const default_title = "Correlation heat map"
+
+pub fn svg(found: Analysis, title: Str = default_title) -> Text {
   frame = Frame(found.names)
+  head = Heading(title, found)
   groups = found.groups()
   names_end = frame.side + heat_map.name_offset + frame.name_width
-  (left, top) = (margin + dendrogram.width, margin)
-  width = left + names_end + margin
+  (left, top) = (margin + dendrogram.width, margin + heading.height)
+  width = max(left + names_end, margin + head.width()) + margin
   height = top + max(names_end, frame.side + dendrogram.axis_height) + margin
   parts: List<Html> = [
     dendrogram.draw(found, groups, frame),
@@ -23,8 +27,11 @@ pub fn svg(found: Analysis) -> Text {
   document: Html = """
     <svg xmlns="http://www.w3.org/2000/svg" width="{width}" height="{height}" viewBox="0 0 {width} {height}"
      font-family="Helvetica, Arial, sans-serif" fill="#222">
+    <title>{title}</title>
     <defs>{heat_map.hatching}</defs>
     <rect width="{width}" height="{height}" fill="#fff"/>
+    <g transform="translate({margin} {margin})">
+    {head.draw(found.recipe.min_rows)}</g>
     <g transform="translate({left} {top})">
     {parts}</g>
     </svg>
