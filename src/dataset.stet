@@ -41,7 +41,12 @@ type Cell = number(Number) | gap | other
 
 fn Dialect.parse_cell(self, cell: Str) -> Cell {
   if @missing.any(spelling => spelling == cell) { return :gap }
-  if @parse_number(cell) is some(number) { return :number(number) }
+  if @parse_number(cell) is some(number) {
+    // A marker such as -999 is often exported as -999.0.
+    is_marker = @missing.any(spelling => @parse_number(spelling) == number)
+    return if is_marker { :gap } else { :number(number) }
+  }
+
   if usual_gaps.any(spelling => spelling.equals_no_case_ascii(cell)) { :gap } else { :other }
 }
 

@@ -38,8 +38,9 @@ test "text among numbers is refused, unless it's skipped or named as a gap" {
   expect first_values(text, Dialect { missing: ["<0.5"] }) == [none, 2.0]
 }
 
-test "a number can stand for a gap" {
-  expect first_values("a,b\n-999,1\n2,2\n", Dialect { missing: ["-999"] }) == [none, 2.0]
+test "a number can stand for a gap, however it's written" {
+  marker = each("-999", "-999.00")
+  expect first_values("a,b\n{marker},1\n2,2\n", Dialect { missing: ["-999"] }) == [none, 2.0]
 }
 
 test "only finite numbers are numbers" {
