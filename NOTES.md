@@ -17,3 +17,24 @@ SPEC.md doesn't settle these. Each has the answer that the program gives today.
 4. Every cluster is one unbroken run. Flipping a branch never changes who is in a cluster.
 5. The tree's branches never cross.
 6. My table is never overwritten, and a value that can't be read is never dropped in silence.
+
+## Other rules
+- A gap is an empty cell, or NA, N/A, #N/A, NaN, null, None, ?, - or a point, in either case.
+  `--missing` adds to these, and a number that it names matches by value.
+- Spaces around a cell, and blank lines, are ignored. A row of the wrong width is refused.
+- A column that mixes numbers with other text, infinities included, is refused, with the line.
+- With `--decimal-comma`, a cell that has a point isn't a number.
+- A blank name becomes "column 3", and a repeated one "x (column 3)". `--skip` takes those names.
+- A column that can't be scored even against itself has an unknown diagonal cell, and gets a
+  warning on standard error.
+- An unknown pair has no say in a mean, so it may lie inside a group. Clusters with no known pair
+  between them are joined last, by dotted branches that are above every cut.
+- Correlations are rounded to millionths for clustering, and a tie goes to the earliest columns.
+- A group has two or more columns. A column that's alone has no outline or number, doesn't count
+  toward `--groups`, and is listed with "-".
+- `--groups N` takes the highest cut with at least N groups, which is more than N only if forks are
+  tied. If there's no such cut, it fails and says how many there can be.
+- `--cut R` keeps a fork at exactly R. Any other cut is drawn halfway between the forks around it.
+- In the automatic cut, a column that's alone has a silhouette of 0. One with no other cluster to be
+  compared with has a quarter of its mean correlation with its own, so one tight group stays whole.
+- Cells show their scores if there are at most 30 columns.
