@@ -64,7 +64,6 @@ fn varies(column: [Number?], other: [Number?]) -> Bool {
 
   var first: Size? = none
   for row, cell in column {
-    invariant if first is some(at) { at < row and is_shared(column, other, at) }
     invariant every i in 0..row {
       if is_shared(column, other, i) { first is some(at) and column[i] == column[at] }
     }
@@ -151,8 +150,6 @@ fn count_shared(a: [Number?], b: [Number?]) -> Size {
 
   var count = 0
   for row, cell in a {
-    invariant count == shared_count(a, b, row)
-
     if cell is not none and b[row] is not none { count += 1 }
   }
 

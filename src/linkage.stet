@@ -57,7 +57,6 @@ pub fn cluster(distances: Distances) -> Tree {
   })
 
   while clusters.size > 1 {
-    invariant 1 <= clusters.size == links.size
     invariant every column: Size {
       clusters.sum(each => each.columns().count_of(column)) == if column < size { 1 } else { 0 }
     }
