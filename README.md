@@ -8,7 +8,7 @@ and hovering over a cell in a browser shows its score and how many rows that cam
 
     stet build -o tmp/corrmap
     tmp/corrmap examples/fields.csv --title "Sixty wheat fields" -o tmp/fields.svg
-    tmp/corrmap examples/fields.csv --skip plot_ha --method spearman --groups 4 --list
+    tmp/corrmap examples/fields.csv --skip plot_ha --method spearman --cut 0.5 --list
 
 The table is UTF-8, with a header row, separated by commas, tabs, semicolons or bars. With no file
 it's read from standard input, and with no `-o` the result is printed. `--help` lists every option.
@@ -36,7 +36,7 @@ Proved, for every table that gets a result:
   one inside it, which is checked on every join.
 
 Only tested:
-- The scores, the choice of which clusters to join and the best flips, against plain versions.
+- The scores and their lookup, which clusters are joined and the best flips, against plain versions.
 - Turning all of that into SVG. The tests read the picture back, and check that rows and columns
   have one order, each cell has its pair's shade, the outlines fit the groups and no strokes cross.
 - Reading the table, the choice of the cut, the listing, and that `-o` can't overwrite the table.
