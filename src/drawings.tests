@@ -1,11 +1,12 @@
 // Tables and their pictures, for the tests of the picture's parts.
+import random
 import ./analysis { Analysis, Cut, Recipe }
 import ./correlation { Method }
 import ./dataset
 import ./distance { Likeness }
 import ./picture
 import ./samples { Tenths }
-import ./viewer { Page, Shape, only }
+import ./viewer { Page, Shape }
 
 // What was found in a table, and what a viewer sees of it.
 pub data Drawing { found: Analysis, page: Page }
@@ -63,3 +64,23 @@ pub fn Sheet.recipe(self) -> Recipe {
 }
 
 pub fn Sheet.draw(self) -> Drawing { draw(@csv(), @recipe()) }
+
+// A table whose columns follow five stories, with some noise and gaps. The last one is flat.
+pub fn wide_table(width: Int) -> Text {
+  var rng = random.new(1), lines: List<Text> = [List.filled_by(width, at => "m{at}").join(",")]
+  for _ in 0..12 {
+    stories = List.filled_by(5, _ => rng.below(100))
+    cells = List.filled_by(width - 1, at => {
+      value = stories[at % 5] * (if at % 3 == 0 { -1 } else { 1 }) + rng.below(30)
+      if rng.below(10) == 0 { "NA" } else { "{value}" }
+    })
+
+    lines.push(cells.join(",") + ",7")
+  }
+
+  lines.join("\n")
+}
+
+// The widest picture that shows its scores, the first that doesn't, and one with the smallest
+// cells.
+pub fn each_wide_drawing() -> Drawing { draw(wide_table(each(30, 31, 70))) }

@@ -1,36 +1,129 @@
 // These tests read the SVG back, and check what a viewer would see.
+import colors
 import ./analysis { Recipe }
 import ./dataset
-import ./drawings { Sheet, draw }
+import ./drawings { Drawing, Sheet, draw, each_wide_drawing, wide_table }
 import ./palette
-import ./viewer { Page, only }
+import ./viewer { Page, Shape, only, to_number }
 
 fn source(csv: Str) -> Text {
   svg(analysis.analyze(dataset.parse(csv), Recipe { min_rows: 3 }))
 }
 
-test "each column is named once, in the same order down and across" (sheet: Sheet) {
-  drawing = sheet.draw()
+fn check_names(drawing: Drawing) {
   down = drawing.row_names().sorted_by(label => label.anchor().y).map(label => label.text)
   across = drawing.column_names().sorted_by(label => label.anchor().x).map(label => label.text)
   expect down == across
-  expect down.sorted() == sheet.names()
+  expect down.sorted() == drawing.found.names.sorted()
 }
 
-test "each cell has the shade of the two columns that are named beside it" (sheet: Sheet) {
+test "each column is named once, in the same order down and across" (sheet: Sheet) {
   drawing = sheet.draw()
+  expect drawing.found.names == sheet.names()
+  check_names(drawing)
+}
+
+// The two columns that meet at a cell, by the names that are written beside it and below it.
+fn Drawing.meeting_at(self, cell: Shape) -> (Size, Size) {
+  [a] = @named_beside(cell) else panic("a cell is in one row")
+  [b] = @named_below(cell) else panic("a cell is in one column")
+  (a, b)
+}
+
+fn check_shades(drawing: Drawing) {
+  names = drawing.found.names
   cells = drawing.page.all("cells", "rect")
   var seen = Set<(Int, Int)>()
   for cell in cells {
-    [a] = drawing.named_beside(cell) else panic("a cell is in one row")
-    [b] = drawing.named_below(cell) else panic("a cell is in one column")
+    (a, b) = drawing.meeting_at(cell)
     _ = seen.add((a, b))
     score = drawing.found.matrix.pair(a, b).score
     expect cell.get("fill")
       == if score is :known(r) { "{palette.shade(r)}" } else { "url(#unknown)" }
+    expect cell.tooltip.starts_with("{names[a]} × {names[b]}: ")
   }
 
-  expect seen.size == cells.size == sheet.width * sheet.width
+  expect seen.size == cells.size == names.size * names.size
+}
+
+test "each cell has the shade of the two columns that are named beside it" (sheet: Sheet) {
+  check_shades(sheet.draw())
+}
+
+fn lightness(shape: Shape) -> F64 {
+  color = colors.parse(shape.get("fill")) else panic("it's filled with a color")
+  color.to_oklab().0
+}
+
+fn check_numbers(drawing: Drawing) {
+  numbers = drawing.page.all("cells", "text").map(number => (number.area(), number))
+  var shown = 0
+  for cell in drawing.page.all("cells", "rect") {
+    (a, b) = drawing.meeting_at(cell)
+    :known(r) = drawing.found.matrix.pair(a, b).score else continue
+    area = cell.area()
+    (_, number) = numbers.first_where(each => area.holds(each.0)) else panic("it has a number")
+    expect (to_number(number.text) - r).abs() <= 0.005 + 1e-12
+    expect cell.tooltip.contains(": {number.text} from ")
+    expect (lightness(number) - lightness(cell)).abs() > 0.3
+    shown += 1
+  }
+
+  expect numbers.size == shown
+}
+
+test "a cell with a score has it written legibly inside, and no other cell does" (sheet: Sheet) {
+  check_numbers(sheet.draw())
+}
+
+test "scores are written for up to 30 columns" {
+  check_numbers(draw(wide_table(30)))
+  expect draw(wide_table(31)).page.all("cells", "text").is_empty()
+}
+
+test "an unknown cell is filled with stripes, as the key says" {
+  page = draw("a,flat\n1,7\n2,7\n3,7\n").page
+  hatched = page.all("cells", "rect").filter(cell => cell.tooltip.contains("unknown"))
+  expect hatched.size == 3
+  [_, swatch] = page.all("key", "rect") else panic("the key has a scale and a swatch")
+  for shape in hatched + [swatch] {
+    [tile, ground, stripe] = page.paint_of(shape) else panic("it has a ground and a stripe")
+    expect tile.tag == "pattern" and tile.get("patternUnits") == "userSpaceOnUse"
+    expect ground.number("width") == tile.number("width") <= swatch.number("width") / 2.0
+    expect 1.0 <= stripe.number("width") <= ground.number("width") / 2.0
+    expect stripe.number("height") == ground.number("height") == tile.number("height")
+    expect tile.number("height") > 0.0
+    expect (lightness(stripe) - lightness(ground)).abs() > 0.2
+  }
+
+  caption = only(page.all("key", "text").filter(label => label.text.starts_with("unknown")))
+  expect 0.0 < caption.area().left - swatch.area().right < 10.0
+}
+
+test "the key gives each score the shade that a cell has for it" {
+  page = draw("a\n1\n").page
+  scale = page.all("key", "rect")[0]
+  [gradient, ..] = page.paint_of(scale) else panic("it's painted")
+  expect gradient.tag == "linearGradient"
+  expect ["x1", "x2", "y1", "y2"].all(name => gradient.get(name) == "")  // It runs rightward.
+
+  // The left end stands for -1, and the right end for 1.
+  (left, right) = (scale.area().left, scale.area().right)
+  expect page.all("key", "text")[..3].map(label => (label.text, label.anchor().x))
+    == [("−1 opposite", left), ("0", (left + right) / 2.0), ("together 1", right)]
+
+  stops = page.paint_of(scale)[1..]
+  expect stops.map(stop => stop.get("offset")) == List.filled_by(11, step => "{step * 10}%")
+  for stop in stops {
+    r = to_number(stop.get("offset").trim_suffix("%")) / 50.0 - 1.0
+    expect stop.get("stop-color") == "{palette.shade(r)}"
+  }
+}
+
+test "the names and cells of a wide table are right too" {
+  drawing = each_wide_drawing()
+  check_names(drawing)
+  check_shades(drawing)
 }
 
 test "the outlines are squares on the diagonal, around just the groups" (sheet: Sheet) {

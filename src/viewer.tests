@@ -13,6 +13,10 @@ pub fn Area.middle(self) -> Point {
   Point { x: (@left + @right) / 2.0, y: (@top + @bottom) / 2.0 }
 }
 
+pub fn Area.holds(self, inner: Area) -> Bool {
+  @left <= inner.left and inner.right <= @right and @top <= inner.top and inner.bottom <= @bottom
+}
+
 // Where one transform puts a point.
 type Move = shift(Point) | turn_left | turn_right
 
@@ -70,6 +74,45 @@ pub fn Shape.route(self) -> List<Point> {
   corners.map(corner => @on_page(to_number(corner.0), to_number(corner.1)))
 }
 
+// The widths of Helvetica's characters from the space to the tilde, in thousandths of its size.
+const helvetica = [
+  278, 278, 355, 556, 556, 889, 667, 191, 333, 333, 389, 584, 278, 333, 278, 278,
+  556, 556, 556, 556, 556, 556, 556, 556, 556, 556, 278, 278, 584, 584, 584, 556,
+  1015, 667, 667, 722, 722, 667, 611, 778, 722, 278, 500, 667, 556, 833, 722, 778,
+  667, 778, 722, 667, 611, 722, 667, 944, 667, 667, 611, 278, 278, 278, 469, 556,
+  333, 556, 556, 500, 556, 556, 278, 556, 556, 222, 222, 500, 222, 833, 556, 556,
+  556, 556, 333, 500, 278, 556, 500, 722, 500, 500, 500, 334, 260, 334, 584,
+]
+
+// Any other character is taken to be square, as a Chinese one is.
+fn char_width(c: Char) -> Int {
+  if c == '−' { 584 } else { helvetica.get(Int(c) - 32) else 1000 }
+}
+
+// A text is measured by its font's real widths, and not by the picture's guess at them.
+fn Shape.text_area(self) -> Area {
+  size = to_number(@get("font-size"))
+  weight = if @get("font-weight") == "bold" { 1.1 } else { 1.0 }
+  width = F64(@text.char_list().sum(c => char_width(c))) / 1000.0 * size * weight
+  start = @number("x") - match @get("text-anchor") {
+    "end" => width
+    "middle" => width / 2.0
+    else => 0.0
+  }
+
+  drop = if @get("dy").strip_suffix("em") is some(ems) {
+    to_number(ems) * size
+  } else {
+    @number("dy")
+  }
+
+  baseline = @number("y") + drop
+  Area.between(
+    @on_page(start, baseline - 0.72 * size),
+    @on_page(start + width, baseline + 0.21 * size),
+  )
+}
+
 // What the shape covers.
 pub fn Shape.area(self) -> Area {
   (x, y) = (@number("x"), @number("y"))
@@ -77,6 +120,7 @@ pub fn Shape.area(self) -> Area {
     "rect" => Area.between(@on_page(x, y), @on_page(x + @number("width"), y + @number("height")))
     "line" =>
       Area.between(@on_page(@number("x1"), @number("y1")), @on_page(@number("x2"), @number("y2")))
+    "text" => @text_area()
     else => panic("a {@tag} has no area")
   }
 }
@@ -148,6 +192,11 @@ pub fn Page.new(svg: Str) -> Page {
 // The shapes with this tag in the part with this id.
 pub fn Page.all(self, part: Str, tag: Str) -> List<Shape> {
   @shapes.filter(shape => shape.part == part and shape.tag == tag)
+}
+
+// The pattern or gradient that fills a shape, followed by what's in it.
+pub fn Page.paint_of(self, shape: Shape) -> List<Shape> {
+  @shapes.filter(each => shape.get("fill") == "url(#{each.part})")
 }
 
 // The only one of these.
