@@ -4,7 +4,7 @@ import ./analysis { Recipe }
 import ./dataset
 import ./drawings { Drawing, Sheet, draw, each_wide_drawing, wide_table }
 import ./palette
-import ./viewer { Page, Shape, only, to_number }
+import ./viewer { Area, Page, Shape, only, to_number }
 
 fn source(csv: Str) -> Text {
   svg(analysis.analyze(dataset.parse(csv), Recipe { min_rows: 3 }))
@@ -120,22 +120,91 @@ test "the key gives each score the shade that a cell has for it" {
   }
 }
 
-test "the names and cells of a wide table are right too" {
-  drawing = each_wide_drawing()
-  check_names(drawing)
-  check_shades(drawing)
+fn Drawing.groups(self) -> List<List<Size>> { @found.runs.filter(run => run.size > 1) }
+
+fn check_outlines(drawing: Drawing) {
+  cells = drawing.page.all("cells", "rect").map(cell => cell.area())
+  blocks = drawing.page.all("blocks", "rect")
+  expect blocks.map(block => drawing.named_beside(block)) == drawing.groups()
+  expect blocks.map(block => drawing.named_below(block)) == drawing.groups()
+  for block in blocks {
+    expect block.get("x") == block.get("y") and block.get("width") == block.get("height")
+    expect block.get("fill") == "none" and block.get("stroke") == "#111"
+    area = block.area()
+    expect cells.all(cell => area.holds(cell) or not area.overlaps(cell))
+  }
+
+  halos = drawing.page.all("halos", "rect")
+  expect halos.map(halo => halo.area()) == blocks.map(block => block.area())
 }
 
 test "the outlines are squares on the diagonal, around just the groups" (sheet: Sheet) {
-  drawing = sheet.draw()
-  blocks = drawing.page.all("blocks", "rect")
-  for block in blocks {
-    expect block.get("x") == block.get("y") and block.get("width") == block.get("height")
+  check_outlines(sheet.draw())
+}
+
+fn check_bands(drawing: Drawing) {
+  // Only the bands have round corners.
+  bands = drawing.page.painted().filter(shape => shape.get("rx") != "")
+  texts = drawing.page.painted().filter(shape => shape.tag == "text")
+  expect bands.size == 2 * drawing.groups().size
+  for at, group in drawing.groups() {
+    beside = only(bands.filter(band => drawing.named_beside(band) == group))
+    below = only(bands.filter(band => drawing.named_below(band) == group))
+    for band in [beside, below] {
+      number = only(texts.filter(text => band.area().holds(text.area())))
+      expect number.text == "{at + 1}" and lightness(number) - lightness(band) > 0.3
+      expect band.get("fill") == "{palette.of_group(at + 1)}"
+    }
   }
 
-  groups = drawing.found.runs.filter(run => run.size > 1)
-  expect blocks.map(block => drawing.named_beside(block)) == groups
-  expect blocks.map(block => drawing.named_below(block)) == groups
+  for label in drawing.row_names() + drawing.column_names() {
+    own = drawing.groups().find_where(group => group.has(drawing.column_of(label)))
+    expect label.get("fill") == "{palette.of_group(own.map(at => at + 1))}"
+  }
+}
+
+test "a group's names and its two numbered bands are side by side, in its color" (sheet: Sheet) {
+  check_bands(sheet.draw())
+}
+
+// Nothing is cut off by the picture's edge, painted over, or written on something else's words.
+fn check_visible(page: Page) {
+  root = page.shapes[0]
+  expect root.get("viewBox") == "0 0 {root.get("width")} {root.get("height")}"
+  whole = Area { left: 0.0, top: 0.0, right: root.number("width"), bottom: root.number("height") }
+  shapes = page.painted()
+  areas = shapes.map(shape => shape.area())
+  expect areas[0] == whole  // The background.
+  for at, shape in shapes {
+    expect whole.holds(areas[at])
+
+    // The cells are many, and `check_shades` shows that each has a place of its own.
+    if at == 0 or shape.part == "cells" { continue }
+    for other, area in areas {
+      if other == 0 or other == at or not area.overlaps(areas[at]) { continue }
+      is_solid = shapes[other].tag == "rect" and shapes[other].get("fill") != "none"
+      expect not (is_solid and other > at)
+      expect shape.tag != "text" or (is_solid and shapes[other].get("rx") != "")
+    }
+  }
+}
+
+test "all of the picture can be seen" (sheet: Sheet) { check_visible(sheet.draw().page) }
+
+test "the picture has room for long names, and for a long title" {
+  words = each("W", "m", "Q", "n", "r", "8", "@", "漢", "Soil moisture (%) ").repeat(60)
+  check_visible(draw("{words},b\n1,2\n2,4\n3,5\n").page)
+  check_visible(Page(svg(draw("a\n1\n").found, title: words)))
+}
+
+test "the picture of a wide table is right too" {
+  drawing = each_wide_drawing()
+  expect drawing.groups().size == 5
+  check_names(drawing)
+  check_shades(drawing)
+  check_outlines(drawing)
+  check_bands(drawing)
+  check_visible(drawing.page)
 }
 
 data Stroke { from: F64, to: F64, at: F64 }

@@ -9,12 +9,18 @@ fn Area.between(a: Point, b: Point) -> Area {
   Area { left: min(a.x, b.x), top: min(a.y, b.y), right: max(a.x, b.x), bottom: max(a.y, b.y) }
 }
 
-pub fn Area.middle(self) -> Point {
-  Point { x: (@left + @right) / 2.0, y: (@top + @bottom) / 2.0 }
+fn Area.around(points: [Point]) -> Area {
+  (xs, ys) =
+    (points.map(point => point.x).sorted_by(x => x), points.map(point => point.y).sorted_by(y => y))
+  Area { left: xs[0], top: ys[0], right: xs[xs.size - 1], bottom: ys[ys.size - 1] }
 }
 
 pub fn Area.holds(self, inner: Area) -> Bool {
   @left <= inner.left and inner.right <= @right and @top <= inner.top and inner.bottom <= @bottom
+}
+
+pub fn Area.overlaps(self, other: Area) -> Bool {
+  @left < other.right and other.left < @right and @top < other.bottom and other.top < @bottom
 }
 
 // Where one transform puts a point.
@@ -120,6 +126,7 @@ pub fn Shape.area(self) -> Area {
     "rect" => Area.between(@on_page(x, y), @on_page(x + @number("width"), y + @number("height")))
     "line" =>
       Area.between(@on_page(@number("x1"), @number("y1")), @on_page(@number("x2"), @number("y2")))
+    "path" => Area.around(@route())
     "text" => @text_area()
     else => panic("a {@tag} has no area")
   }
@@ -192,6 +199,14 @@ pub fn Page.new(svg: Str) -> Page {
 // The shapes with this tag in the part with this id.
 pub fn Page.all(self, part: Str, tag: Str) -> List<Shape> {
   @shapes.filter(shape => shape.part == part and shape.tag == tag)
+}
+
+// The shapes that put ink on the page by themselves, and not as part of a pattern.
+pub fn Page.painted(self) -> List<Shape> {
+  patterns = @shapes.filter(shape => shape.tag == "pattern").map(shape => shape.part)
+  @shapes.filter(
+    shape => shape.tag is "rect" | "line" | "path" | "text" and not patterns.has(shape.part)
+  )
 }
 
 // The pattern or gradient that fills a shape, followed by what's in it.
