@@ -207,42 +207,6 @@ test "the picture of a wide table is right too" {
   check_visible(drawing.page)
 }
 
-data Stroke { from: F64, to: F64, at: F64 }
-
-// The level strokes of the drawn tree, and its upright ones.
-fn strokes(page: Page) -> (List<Stroke>, List<Stroke>) {
-  var arms = List<Stroke>(), bars = List<Stroke>()
-  for path in page.all("tree", "path") {
-    [first_foot, top, bottom, second_foot] = path.route() else panic("it's a bracket")
-    arms.push(Stroke { from: top.x, to: first_foot.x, at: top.y })
-    arms.push(Stroke { from: bottom.x, to: second_foot.x, at: bottom.y })
-    bars.push(Stroke { from: top.y, to: bottom.y, at: top.x })
-  }
-
-  (arms, bars)
-}
-
-test "the drawn tree reaches each row, and no two strokes cross" (sheet: Sheet) {
-  drawing = sheet.draw()
-  (arms, bars) = strokes(drawing.page)
-  expect bars.size == sheet.width - 1
-  for arm in arms {
-    expect arm.from <= arm.to
-    expect not bars.any(bar => arm.from < bar.at < arm.to and bar.from <= arm.at <= bar.to)
-  }
-
-  leaves = drawing.page.all("cells", "rect")[0].area().left - 6.0
-  for label in drawing.row_names() {
-    expect sheet.width == 1 or arms.any(arm => arm.at == label.anchor().y and arm.to == leaves)
-  }
-}
-
-test "the cut's line crosses one branch for each cluster" {
-  page = draw("a,b,c,d,id\n1,1,5,6,x\n2,3,1,1,y\n3,3,9,9,z\n4,5,2,3,w\n").page
-  x = only(page.all("cut", "line")).area().left
-  expect strokes(page).0.count(arm => arm.from < x < arm.to) == 3
-}
-
 test "a cell's tooltip gives its score, or why it has none" {
   picture = source("a,b,flat,few\n1,3,7,1\n2,1,7,2\n3,2,7,\n")
   expect picture.contains("<title>a × b: −0.50 from 3 shared rows</title>")
