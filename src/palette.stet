@@ -55,3 +55,8 @@ test "a stronger score is darker" {
     expect stronger.to_oklab().0 < weaker.to_oklab().0
   }
 }
+
+test "neighboring groups differ in color, from each other and from what's in no group" {
+  number = each(1..=20)
+  expect of_group(number) != of_group(number + 1) and of_group(number) != of_group(none)
+}

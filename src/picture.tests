@@ -167,7 +167,7 @@ test "a group's names and its two numbered bands are side by side, in its color"
   check_bands(sheet.draw())
 }
 
-// Nothing is cut off by the picture's edge, painted over, or written on something else's words.
+// Nothing is cut off by the picture's edge or painted over, and no text is tiny or run into.
 fn check_visible(page: Page) {
   root = page.shapes[0]
   expect root.get("viewBox") == "0 0 {root.get("width")} {root.get("height")}"
@@ -177,6 +177,7 @@ fn check_visible(page: Page) {
   expect areas[0] == whole  // The background.
   for at, shape in shapes {
     expect whole.holds(areas[at])
+    expect shape.tag != "text" or shape.number("font-size") >= 10.0
 
     // The cells are many, and `check_shades` shows that each has a place of its own.
     if at == 0 or shape.part == "cells" { continue }
