@@ -1,4 +1,6 @@
 // Scores how closely two columns move together, from the rows in which both have a value.
+part proofs/ranks
+
 import math
 import parallel
 import ./dataset { Dataset, Number }
@@ -43,13 +45,51 @@ spec fn is_marked_rightly(pair: Pair, a: [Number?], b: [Number?], min_rows: Int)
   }
 }
 
+// The rows in which both columns have a value, from the top down.
+spec fn rows_in_both(a: [Number?], b: [Number?]) -> [Int] {
+  range_list(0, min(a.size, b.size)).filter(row => is_shared(a, b, row))
+}
+
+spec fn value_at(column: [Number?], row: Int) -> F64 {
+  if 0 <= row < column.size and column[row] is some(value) { value } else { 0.0 }
+}
+
+// The rank of a row's value among those in `rows`, from 1. Ties get the mean of their ranks.
+spec fn rank_among(column: [Number?], rows: [Int], row: Int) -> F64 {
+  lower = rows.count(each => value_at(column, each) < value_at(column, row))
+  no_higher = rows.count(each => value_at(column, each) <= value_at(column, row))
+  F64(lower + 1 + no_higher) / 2.0
+}
+
+// The numbers that stand for a column in these rows, one for each and in their order.
+spec fn sample_in(column: [Number?], rows: [Int], method: Method) -> [F64] {
+  match method {
+    :pearson => rows.map(row => value_at(column, row))
+    :spearman => rows.map(row => rank_among(column, rows, row))
+  }
+}
+
+// Whether a known score is made from just the shared rows, with both columns' in the same order.
+spec fn is_scored_rightly(pair: Pair, a: [Number?], b: [Number?], method: Method) -> Bool {
+  :known(r) = pair.score else return true
+  rows = rows_in_both(a, b)
+  r == pearson(sample_in(a, rows, method), sample_in(b, rows, method))
+}
+
 // The values that `column` has in the rows where `other` has one too.
 fn shared_values(column: [Number?], other: [Number?]) -> List<F64> {
   require column.size == other.size
 
+  claim identical(result, sample_in(column, rows_in_both(column, other), :pearson))
+
   var values = List<F64>()
   values.reserve(column.size)
   for row, cell in column {
+    invariant identical(
+      values,
+      range_list(0, row).filter(i => is_shared(column, other, i)).map(i => value_at(column, i)),
+    )
+
     if cell is some(value) and other[row] is not none { values.push(value) }
   }
 
@@ -104,18 +144,39 @@ fn pearson(take xs: List<F64>, take ys: List<F64>) -> Correlation {
 
 // A column that's ready to be compared. For Spearman's method it's sorted once, not for each pair.
 type Series { values: [Number?], rising_rows: List<Size>? }
+  claim if @rising_rows is some(rows) { are_rising(rows, @values) }
+
+spec fn Series.method(self) -> Method {
+  if @rising_rows is none { :pearson } else { :spearman }
+}
+
+// Whether these are the rows that have a value, from the lowest value to the highest.
+spec fn are_rising(rows: [Int], column: [Number?]) -> Bool {
+  is_permutation(rows, rows_in_both(column, column)) and is_in_order(rows, column)
+}
+
+spec fn is_in_order(rows: [Int], column: [Number?]) -> Bool {
+  every j in 0..rows.size {
+    every i in 0..j { value_at(column, rows[i]) <= value_at(column, rows[j]) }
+  }
+}
 
 fn Series.new(values: [Number?], method: Method) -> Series {
+  claim identical(result.values, values) and result.method() == method
+
   match method {
     :pearson => Series { values, rising_rows: none }
     :spearman => Series { values, rising_rows: rising_rows(values) }
   }
 }
 
-// The rows that have a value, from the lowest value to the highest.
 fn rising_rows(column: [Number?]) -> List<Size> {
+  claim are_rising(result, column)
+
   var rows = List<Size>()
   for row, cell in column {
+    invariant rows == range_list(0, row).filter(i => is_shared(column, column, i))
+
     if cell is not none { rows.push(row) }
   }
 
@@ -125,20 +186,74 @@ fn rising_rows(column: [Number?]) -> List<Size> {
 
 // Like `shared_values`, but gives each value's rank among them. Ties get the mean of their ranks.
 fn shared_ranks(column: [Number?], rising: [Size], other: [Number?]) -> List<F64> {
+  require column.size == other.size
+  proved require are_rising(rising, column)
+
+  claim identical(result, sample_in(column, rows_in_both(column, other), :spearman))
+
   rows = rising.filter(row => other[row] is not none)
+  spec shared = rows_in_both(column, other)
+  prove is_permutation(rows, shared) and is_in_order(rows, column) by {
+    prove rows == rising.filter(row => is_shared(other, other, row))
+    narrowing_keeps_order(rising, column, other)
+  }
+
+  prove every row in rows { is_shared(column, other, row) }
+
   var ranks = List<Number?>.filled(column.size, none), start = 0
   while start < rows.size {
+    invariant 0 <= start <= rows.size and ranks.size == column.size
+    invariant if 0 < start < rows.size {
+      value_at(column, rows[start - 1]) < value_at(column, rows[start])
+    }
+
+    invariant every row in rows[..start] { has_rank(ranks, column, shared, row) }
+    invariant every row in 0..ranks.size { ranks[row] is none or column[row] is not none }
+
     var end = start + 1
-    while end < rows.size and column[rows[end]] == column[rows[start]] { end += 1 }
-    for row in rows[start..end] { ranks[row] = F64(start + 1 + end) / 2.0 }
+    while end < rows.size and column[rows[end]] == column[rows[start]] {
+      invariant start < end <= rows.size
+      invariant every i in start..end { value_at(column, rows[i]) == value_at(column, rows[start]) }
+
+      end += 1
+    }
+
+    prove every row in rows[start..end] {
+      identical(rank_among(column, shared, row), F64(start + 1 + end) / 2.0)
+    } by {
+      rank_of_ties(column, rows, shared, start, end, row)
+    }
+
+    for at, row in rows[start..end] {
+      invariant ranks.size == column.size
+      invariant every done in rows[..start + at] { has_rank(ranks, column, shared, done) }
+      invariant every i in 0..ranks.size { ranks[i] is none or column[i] is not none }
+
+      ranks[row] = F64(start + 1 + end) / 2.0
+    }
+
     start = end
   }
 
+  prove every row in shared { has_rank(ranks, column, shared, row) }
+  prove every row in 0..column.size {
+    is_shared(ranks, other, row) == is_shared(column, other, row)
+  }
+
+  proof filter_same(
+    range_list(0, column.size),
+    row => is_shared(ranks, other, row),
+    row => is_shared(column, other, row),
+  )
   shared_values(ranks, other)
 }
 
 // The numbers that stand for this column when it's compared with `other`.
 fn Series.sample(self, other: Series) -> List<F64> {
+  require @values.size == other.values.size
+
+  claim identical(result, sample_in(@values, rows_in_both(@values, other.values), @method()))
+
   if @rising_rows is some(rising) { return shared_ranks(@values, rising, other.values) }
   shared_values(@values, other.values)
 }
@@ -160,6 +275,7 @@ fn compare(a: Series, b: Series, min_rows: MinRows) -> Pair {
   require a.values.size == b.values.size
 
   claim is_marked_rightly(result, a.values, b.values, min_rows)
+  claim if a.method() == b.method() { is_scored_rightly(result, a.values, b.values, a.method()) }
 
   shared_rows = count_shared(a.values, b.values)
   if shared_rows < min_rows { return Pair { score: :too_few_rows, shared_rows } }
@@ -178,6 +294,7 @@ pub fn Matrix.new(dataset: Dataset, method: Method, min_rows: MinRows) -> Matrix
   claim every a, row in result.triangle {
     row.size == a + 1 and every b, pair in row {
       is_marked_rightly(pair, dataset.columns[a].values, dataset.columns[b].values, min_rows)
+        and is_scored_rightly(pair, dataset.columns[a].values, dataset.columns[b].values, method)
     }
   }
 
