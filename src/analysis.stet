@@ -32,8 +32,33 @@ pub type Analysis {
   }
   claim @runs.flat_map(run => run) == @tree.columns()
 
+  // The runs are this tree's clusters at this level.
+  claim cutting.is_cut(@runs, @tree, @level)
+  claim @matrix.size() == @names.size
+
 pub fn analyze(dataset: Dataset, recipe: Recipe) -> Analysis {
   claim if succeeds { result.names == dataset.columns.map(column => column.name) }
+  claim if succeeds {
+    identical(result.recipe, recipe) and result.row_count == dataset.row_count
+  }
+
+  claim if succeeds { result.matrix.is_of(dataset, recipe.method, recipe.min_rows) }
+
+  // The tree has the clusters and heights that these scores gave, however it was flipped.
+  claim if succeeds {
+    ordering.is_flip_of(
+      result.tree,
+      linkage.cluster(distance.of_matrix(result.matrix, recipe.likeness)),
+    )
+  }
+
+  // The cut is the one that was asked for. Only a number of groups can be out of reach.
+  claim if succeeds and recipe.cut is :at(r) { result.level == recipe.likeness.distance(r) }
+  claim if succeeds and recipe.cut is :groups(count) {
+    result.runs.count(run => run.size > 1) >= count
+  }
+
+  claim if fails { recipe.cut is :groups(_) }
 
   matrix = Matrix(dataset, recipe.method, recipe.min_rows)
   distances = distance.of_matrix(matrix, recipe.likeness)

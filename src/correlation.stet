@@ -71,6 +71,7 @@ spec fn sample_in(column: [Number?], rows: [Int], method: Method) -> [F64] {
 
 // Whether a known score is made from just the shared rows, with both columns' in the same order.
 spec fn is_scored_rightly(pair: Pair, a: [Number?], b: [Number?], method: Method) -> Bool {
+  opaque
   :known(r) = pair.score else return true
   rows = rows_in_both(a, b)
   r == pearson(sample_in(a, rows, method), sample_in(b, rows, method))
@@ -288,23 +289,75 @@ fn compare(a: Series, b: Series, min_rows: MinRows) -> Pair {
 
 // Every pair of columns. Only one triangle is stored, so the two halves can't disagree.
 pub type Matrix { triangle: List<List<Pair>> }
+  claim every a, row in @triangle { row.size == a + 1 }
 
-pub fn Matrix.new(dataset: Dataset, method: Method, min_rows: MinRows) -> Matrix {
-  claim result.triangle.size == dataset.columns.size
-  claim every a, row in result.triangle {
-    row.size == a + 1 and every b, pair in row {
-      is_marked_rightly(pair, dataset.columns[a].values, dataset.columns[b].values, min_rows)
-        and is_scored_rightly(pair, dataset.columns[a].values, dataset.columns[b].values, method)
+// Whether looking up any two of the table's columns, in either order, gives their pair.
+pub spec fn Matrix.is_of(self, dataset: Dataset, method: Method, min_rows: Int) -> Bool {
+  @size() == dataset.columns.size and every a in 0..@size() {
+    every b in 0..@size() {
+      is_pair_of(
+        @pair(a, b),
+        dataset.columns[a].values,
+        dataset.columns[b].values,
+        method,
+        min_rows,
+      )
     }
   }
+}
+
+spec fn is_pair_of(pair: Pair, a: [Number?], b: [Number?], method: Method, min_rows: Int) -> Bool {
+  opaque
+  is_marked_rightly(pair, a, b, min_rows)
+    and (is_scored_rightly(pair, a, b, method) or is_scored_rightly(pair, b, a, method))
+}
+
+proof fn pair_is_either_way(pair: Pair, a: [Number?], b: [Number?], method: Method, min_rows: Int) {
+  require a.size == b.size, is_pair_of(pair, a, b, method, min_rows)
+
+  claim is_pair_of(pair, b, a, method, min_rows)
+
+  count_same(range_list(0, a.size), row => is_shared(a, b, row), row => is_shared(b, a, row))
+}
+
+pub fn Matrix.new(dataset: Dataset, method: Method, min_rows: MinRows) -> Matrix {
+  claim result.is_of(dataset, method, min_rows)
 
   columns = dataset.columns.map(column => Series(column.values, method))
   triangle = parallel.filled_by(columns.size, a => {
     List.filled_by(a + 1, b => compare(columns[a], columns[b], min_rows))
   })
 
+  prove every a, row in triangle {
+    every b, pair in row {
+      is_pair_of(pair, dataset.columns[a].values, dataset.columns[b].values, method, min_rows)
+    }
+  }
+
+  prove every a, row in triangle {
+    every b, pair in row {
+      is_pair_of(pair, dataset.columns[b].values, dataset.columns[a].values, method, min_rows)
+    }
+  } by {
+    pair_is_either_way(pair, dataset.columns[a].values, dataset.columns[b].values, method, min_rows)
+  }
+
   Matrix { triangle }
 }
 
 pub fn Matrix.size(self) -> Size { @triangle.size }
-pub fn Matrix.pair(self, a: Int, b: Int) -> Pair { @triangle[max(a, b)][min(a, b)] }
+
+pub fn Matrix.pair(self, a: Int, b: Int) -> Pair {
+  require 0 <= a < @size(), 0 <= b < @size()
+
+  claim never panics
+
+  @triangle[max(a, b)][min(a, b)]
+}
+
+// The heat map is symmetric about its diagonal.
+pub proof fn pair_is_symmetric(matrix: Matrix, a: Size, b: Size) {
+  require a < matrix.size(), b < matrix.size()
+
+  claim identical(matrix.pair(a, b), matrix.pair(b, a))
+}

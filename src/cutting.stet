@@ -16,15 +16,20 @@ pub spec fn are_joined(tree: Tree, level: Int, a: Size, b: Size) -> Bool {
     and (are_joined(fork.first, level, a, b) or are_joined(fork.second, level, a, b))
 }
 
+// Whether two columns share one of the runs just when they're joined at or below `level`.
+pub spec fn is_cut(runs: [Run], tree: Tree, level: Int) -> Bool {
+  runs.all(run => run.size > 0) and every a: Size {
+    every b: Size {
+      runs.any(run => run.has(a) and run.has(b)) == are_joined(tree, level, a, b)
+    }
+  }
+}
+
 // The clusters that are left when every fork above `level` is removed.
 pub fn cut(tree: Tree, level: Distance) -> List<Run> {
   // Laid end to end, the clusters are the tree's leaves in order, so each is one unbroken run.
   claim result.flat_map(run => run) == tree.columns()
-  claim every a: Size {
-    every b: Size {
-      result.any(run => run.has(a) and run.has(b)) == are_joined(tree, level, a, b)
-    }
-  }
+  claim is_cut(result, tree, level)
 
   if tree is :fork(fork) and fork.height > level {
     return cut(fork.first, level) + cut(fork.second, level)
@@ -51,6 +56,8 @@ pub data TooFewGroups { most: Int }
 
 // The highest level that gives `count` groups. If forks are tied, it may give more.
 pub fn level_for_groups(tree: Tree, count: Int) -> Distance {
+  claim if succeeds { cut(tree, result).count(run => run.size > 1) >= count }
+
   var most = 0
   for level in levels(tree) {
     groups = cut(tree, level).count(run => is_group(run))

@@ -39,6 +39,16 @@ pub fn Distances.new(size: Size, between: fn(Int, Int) -> Distance?) -> Distance
 }
 
 pub fn of_matrix(matrix: Matrix, likeness: Likeness) -> Distances {
+  claim result.size() == matrix.size()
+  claim every a in 0..matrix.size() {
+    every b in 0..matrix.size() {
+      match matrix.pair(a, b).score {
+        :known(r) => result.between(a, b) == likeness.distance(r)
+        else => result.between(a, b) is none
+      }
+    }
+  }
+
   Distances(matrix.size(), (a, b) => {
     if matrix.pair(a, b).score is :known(r) { likeness.distance(r) } else { none }
   })
