@@ -1,4 +1,6 @@
 // Takes a table through each step: scores, clusters, flips and the cut.
+part proofs/groups
+
 import printf
 import ./correlation { Correlation, Matrix, Method, MinRows, Pair }
 import ./cutting { Run }
@@ -77,10 +79,45 @@ pub fn analyze(dataset: Dataset, recipe: Recipe) -> Analysis {
 // A cluster of two or more columns. It covers the places from `start` up to `end` in the order.
 pub data Group { number: Int, start: Int, end: Int }
 
+spec fn Group.covers(self, place: Int) -> Bool { @start <= place < @end }
+
+// The columns in the places that a group covers.
+spec fn Group.members(self, order: [Size]) -> [Size] {
+  if 0 <= @start <= @end <= order.size { order[@start..@end] } else { [] }
+}
+
+// Whether the groups are numbered from 1 down the order, and none overlaps another.
+spec fn are_in_turn(groups: [Group]) -> Bool {
+  every at, group in groups {
+    group.number == at + 1 and every earlier in groups[..at] { earlier.end <= group.start }
+  }
+}
+
 pub fn Analysis.groups(self) -> List<Group> {
+  spec order = @tree.columns()
+  claim result.map(group => group.members(order)) == @runs.filter(run => run.size > 1)
+  claim are_in_turn(result)
+
+  // No outline takes in a stranger, or leaves out a column that the tree joins to its own.
+  claim every p, a in order {
+    every q, b in order {
+      if p != q {
+        result.any(group => group.covers(p) and group.covers(q))
+          == cutting.are_joined(@tree, @level, a, b)
+      }
+    }
+  } by {
+    groups_are_clusters(result, @runs, order, p, q)
+  }
+
   var groups = List<Group>(), start = 0
-  for run in @runs {
+  for at, run in @runs {
+    invariant start == @runs[..at].flat_map(each => each).size
+    invariant groups.map(group => group.members(order)) == @runs[..at].filter(each => each.size > 1)
+    invariant are_in_turn(groups) and every group in groups { group.end <= start }
+
     end = start + run.size
+    prove end <= order.size and order[start..end] == run by { run_is_in_place(@runs, at) }
     if cutting.is_group(run) { groups.push(Group { number: groups.size + 1, start, end }) }
     start = end
   }
@@ -89,6 +126,9 @@ pub fn Analysis.groups(self) -> List<Group> {
 }
 
 pub fn group_at(groups: [Group], place: Int) -> Group? {
+  claim if result is some(group) { groups.has(group) and group.covers(place) }
+  claim if result is none { not groups.any(group => group.covers(place)) }
+
   groups.first_where(group => group.start <= place < group.end)
 }
 
