@@ -30,6 +30,7 @@ SPEC.md doesn't settle these. Each has the answer that the program gives today.
 - An unknown pair has no say in a mean, so it may lie inside a group. Clusters with no known pair
   between them are joined last, by dotted branches that are above every cut.
 - Correlations are rounded to millionths for clustering, and a tie goes to the earliest columns.
+- Tied forks, one inside the other, share a bar, and look like one fork with three or more arms.
 - A group has two or more columns. A column that's alone has no outline or number, doesn't count
   toward `--groups`, and is listed with "-".
 - `--groups N` takes the highest cut with at least N groups, which is more than N only if forks are

@@ -23,3 +23,9 @@ test "an arm reaches every leaf" (sample: Sample) {
     expect arms.has(Arm { position: leaf * 1000 + 500, foot: 0 })
   }
 }
+
+test "tied forks, one inside the other, share a bar" {
+  [inner, outer] = lay_out(linkage.cluster(on_line([7, 7, 7]))) else panic("there are two forks")
+  expect inner.height == outer.height
+  expect inner.first.position < outer.first.position < inner.second.position < outer.second.position
+}
