@@ -59,12 +59,29 @@ fn Dialect.parse_number(self, cell: Str) -> F64? {
 
 // Returns a name for each column. Blank and repeated names are told apart by their positions.
 fn column_names(header: [Text]) -> List<Text> {
-  names = header.map(cell => unicode.trim(cell))
-  List.filled_by(names.size, at => {
-    name = names[at]
-    if name.is_empty() { return "column {at + 1}" }
-    if names.count(other => other == name) > 1 { "{name} (column {at + 1})" } else { name }
-  })
+  // No two columns can be mistaken for each other, or be skipped by one name.
+  claim result.size == header.size
+  claim every at, name in result { not result[..at].has(name) }
+
+  given = header.map(cell => unicode.trim(cell))
+  var names = List<Text>()
+  for at, wanted in given {
+    invariant names.size == at
+    invariant every i, name in names { not names[..i].has(name) }
+    invariant every i, name in names { name == given[i] or not given.has(name) }
+
+    if not wanted.is_empty() and given.count(other => other == wanted) == 1 {
+      names.push(wanted)
+      continue
+    }
+
+    // The header may itself have the name that's made up here.
+    var name: Text = if wanted.is_empty() { "column {at + 1}" } else { wanted }
+    while given.has(name) or names.has(name) { name.add(" (column {at + 1})") }
+    names.push(name)
+  }
+
+  names
 }
 
 // A column that's being read from the cell at `position` in each row.

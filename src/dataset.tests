@@ -27,6 +27,12 @@ test "blank and repeated names are told apart" {
   expect names(",x,\"y, z\", x\n") == ["column 1", "x (column 2)", "y, z", "x (column 4)"]
 }
 
+test "a made-up name never repeats one that the header has" {
+  expect names("x,x,x (column 2)\n") == ["x (column 1)", "x (column 2) (column 2)", "x (column 2)"]
+  expect names(",column 1\n") == ["column 1 (column 1)", "column 1"]
+  expect names(",column 1\n", Dialect { skip: ["column 1"] }) == ["column 1 (column 1)"]
+}
+
 test "a column of text is kept, with no values" {
   expect first_values("id,a\nann,1\nbob,2\n") == [none, none]
 }
