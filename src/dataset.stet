@@ -105,9 +105,14 @@ fn Draft.finish(take self) -> Column {
 
 pub fn Column.has_numbers(self) -> Bool { @values.any(value => value is not none) }
 
+// A line of spaces has no separator, so it would spoil the guess.
+fn guess_separator(text: Str) -> csv.Separator {
+  csv.guess_separator(text.split('\n').filter(line => not line.is_blank()).join("\n"))
+}
+
 // The first row names the columns.
 pub fn parse(text: Str, dialect: Dialect = Dialect {}) -> Dataset {
-  var reader = csv.reader(text, csv.guess_separator(text))
+  var reader = csv.reader(text, guess_separator(text))
   if not next_row(edit reader) { fail Problem.no_columns }
   names = column_names(reader.row)
   for name in dialect.skip {
@@ -135,6 +140,12 @@ pub fn parse(text: Str, dialect: Dialect = Dialect {}) -> Dataset {
   Dataset { columns, row_count }
 }
 
+// The reader passes over empty lines, but not those that have only spaces.
 fn next_row(edit reader: csv.Reader) -> Bool {
-  reader.next() catch error { fail Problem.malformed(error) }
+  loop {
+    has_row = reader.next() catch error { fail Problem.malformed(error) }
+    if not has_row { return false }
+    is_spaces = reader.row is [cell] and not cell.is_empty() and unicode.trim(cell).is_empty()
+    if not is_spaces { return true }
+  }
 }

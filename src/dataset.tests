@@ -18,6 +18,11 @@ test "numbers and gaps are read row by row" {
   expect parse("a,b\n1,2\n\n3,4").row_count == 2
 }
 
+test "a line of spaces is blank" {
+  text = "  \na,b\n \n1,2\n \r\n3,4\n  ".replace(",", each(",", ";", "\t", "|"))
+  expect first_values(text) == [1.0, 3.0]
+}
+
 test "the separator is found" {
   separator = each(",", ";", "\t", "|")
   expect names("\u{feff}a{separator}b\r\n1{separator}2\r\n") == ["a", "b"]
