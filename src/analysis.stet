@@ -147,6 +147,10 @@ pub fn Analysis.listing(self) -> Text {
 
 // Why a column can't be scored even against itself, or none if it can.
 pub fn Analysis.warning(self, column: Size) -> Text? {
+  require column < @names.size
+
+  claim (result is none) == (@matrix.pair(column, column).score is :known(_))
+
   own = @matrix.pair(column, column)
   reason: Text = match own.score {
     :known(_) => return none

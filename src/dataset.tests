@@ -72,6 +72,49 @@ test "a damaged table is refused" {
   expect refusal("a,b\n1,\"2\n") == "line 2: a quote isn't closed"
 }
 
+type Entry = whole(i8) | padded(i8) | gap(Spelling) | word
+type Spelling = Int where 0 <= it < 10
+
+fn Entry.text(self) -> Text {
+  match self {
+    :whole(n) => "{n}"
+    :padded(n) => "\" {n}.0 \""
+    :gap(at) => ["", "na", "N/A", "#n/a", "NAN", "NULL", "none", "?", "-", "."][at]
+    :word => "<5"
+  }
+}
+
+fn Entry.value(self) -> Number? {
+  if self is :whole(n) | :padded(n) { F64(n) } else { none }
+}
+
+test "each value stays in its row and column, and one that can't be read is refused" (
+  rows: List<[Entry; 3]>,
+  is_skipped: [Bool; 3],
+) {
+  header: List<Text> = ["a", "b", "c"]
+  lines = rows.map(row => row.map(entry => entry.text()).join(","))
+  text = "a,b,c\n" + lines.join("\n")
+  dialect = Dialect { skip: [0, 1, 2].filter(at => is_skipped[at]).map(at => header[at]) }
+  kept = [0, 1, 2].filter(at => not is_skipped[at])
+  for at in kept {
+    if rows.find_where(row => row[at] is :word) is some(first)
+        and rows.any(row => row[at].value() is not none) {
+      expect refusal(text, dialect)
+        .starts_with("line {first + 2}: \"<5\" in column \"{header[at]}\"")
+      return
+    }
+  }
+
+  if kept.is_empty() {
+    expect parse(text, dialect) fails :no_columns
+    return
+  }
+
+  expect parse(text, dialect).columns
+    == kept.map(at => Column { name: header[at], values: rows.map(row => row[at].value()) })
+}
+
 test "no text makes the reader panic or hang" (text: Text) {
   _ = tasks.isolated(limits: tasks.Limits { cpu: :total(5s) }, () => refusal("a,b\n{text}"))
 }
