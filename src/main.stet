@@ -8,6 +8,10 @@ import ./dataset { Dialect }
 import ./distance { Likeness }
 import ./picture
 
+// The result is all that's ever written, and only to a path that was checked against the table.
+claim never uses files except [files.read, io.save_or_print]
+claim before io.save_or_print(path, _) { read_input(output: path) returned _ }
+
 type GroupCount = Int where it >= 1
 
 // Draws a table's correlations as an SVG heat map, with related columns in blocks beside a tree.
@@ -59,6 +63,11 @@ fn bad_command(message: Str) -> Failure { Failure { exit_code: 2, message } }
 fn lost_output(message: Str) -> Failure { Failure { exit_code: 3, message } }
 
 fn refuse_to_overwrite(table: io.Stat?, output: Path?) {
+  claim if succeeds and table is some(source) and output is some(path) {
+    last io.stat(path) returned found
+      and not (found is some(target) and target.is_same_file(source))
+  }
+
   (some(source), some(path)) = (table, output) else return
   if io.stat(path) is some(target) and target.is_same_file(source) {
     fail bad_command("--out would overwrite the table")
@@ -67,6 +76,12 @@ fn refuse_to_overwrite(table: io.Stat?, output: Path?) {
 
 // Reads the named file or standard input, unless that's the file that the result would replace.
 fn read_input(input: Path?, output: Path?) -> List<u8> {
+  claim if succeeds and input is some(path) {
+    any io.stat(named) returned table {
+      named == path and refuse_to_overwrite(table, output) returned _
+    }
+  }
+
   if input is some(path) {
     refuse_to_overwrite(io.stat(path), output)
     return io.reader(path).read_all()

@@ -29,11 +29,16 @@ expect_exit 0 "$PROGRAM" --list < in
 diff expected out
 
 # The table is safe under any name, and when it's redirected.
+cp in original
 ln -s in link
 expect_exit 2 "$PROGRAM" in -o link
 expect_text err 'would overwrite the table'
+ln in twin
+expect_exit 2 "$PROGRAM" link -o twin
+expect_text err 'would overwrite the table'
 expect_exit 2 "$PROGRAM" -o in < in
 expect_text err 'would overwrite the table'
+diff original in
 
 expect_exit 2 "$PROGRAM" missing
 expect_text err 'no such file or folder'
