@@ -60,6 +60,11 @@ pub fn analyze(dataset: Dataset, recipe: Recipe) -> Analysis {
     result.runs.count(run => run.size > 1) >= count
   }
 
+  claim if succeeds and recipe.cut is :automatic {
+    result.level
+      == cutting.pick_level(result.tree, distance.of_matrix(result.matrix, recipe.likeness))
+  }
+
   claim if fails { recipe.cut is :groups(_) }
 
   matrix = Matrix(dataset, recipe.method, recipe.min_rows)

@@ -1,5 +1,5 @@
 import ./linkage
-import ./samples { Sample, on_line }
+import ./samples { Sample, clusters_of, on_line }
 
 fn picked(distances: Distances) -> List<Run> {
   whole = linkage.cluster(distances)
@@ -57,4 +57,69 @@ test "each column in a picked group has a known pair in it that isn't weak" (sam
       expect run.any(b => b != a and distances.between(a, b) is some(gap) and gap <= 700_000)
     }
   }
+}
+
+test "a correlation of 0.3 is just enough for a group" {
+  expect picked(on_line([0, 700_000])) == [[0, 1]]
+  expect picked(on_line([0, 700_001])) == [[0], [1]]
+}
+
+// Every height that the tree could be cut at, from the highest down.
+fn plain_levels(whole: Tree) -> List<Int> {
+  heights = clusters_of(whole).map(fork => fork.0) + [0]
+  heights.filter(height => height != distance.unknown_height).sorted().reversed()
+}
+
+fn plain_mean(column: Size, run: [Size], distances: Distances) -> F64? {
+  known = run.filter(other => other != column).filter_map(other => distances.between(column, other))
+  if known.is_empty() { none } else { F64(known.sum() / known.size) }
+}
+
+// The sum of the silhouettes, as README.md and NOTES.md describe them.
+fn plain_total(runs: [Run], distances: Distances) -> F64 {
+  var total = 0.0
+  for own in runs {
+    for column in own {
+      a = plain_mean(column, own, distances) else continue
+      rivals = runs.filter(run => run != own).filter_map(run => plain_mean(column, run, distances))
+      total += match rivals.min_by(mean => mean) {
+        none => (1e6 - a) / 1e6 / 4.0
+        some(b) => if a == b { 0.0 } else { (b - a) / max(a, b) }
+      }
+    }
+  }
+
+  total
+}
+
+test "the picked cut is the highest of those with the best silhouette" (sample: Sample) {
+  distances = sample.distances()
+  whole = linkage.cluster(distances)
+  var best: (Int, F64)? = none
+  for level in plain_levels(whole).filter(level => level <= 700_000) {
+    runs = cut(whole, level)
+    total = plain_total(runs, distances)
+    expect total_silhouette(runs, distances) == total
+    if best is not some((_, most)) or total > most { best = (level, total) }
+  }
+
+  expect best.map(each => each.0) == Int(pick_level(whole, distances))
+}
+
+test "the cut for a number of groups is the highest that has so many" (sample: Sample) {
+  whole = linkage.cluster(sample.distances())
+  counts = plain_levels(whole).map(level => (level, cut(whole, level).count(run => run.size > 1)))
+  for wanted in 1..=4 {
+    if counts.first_where(each => each.1 >= wanted) is some((level, _)) {
+      expect level_for_groups(whole, wanted) == level
+    } else {
+      most = counts.map(each => each.1).max() else panic("0 is a level")
+      expect level_for_groups(whole, wanted) fails TooFewGroups { most }
+    }
+  }
+}
+
+test "tied forks can give more groups than were asked for" {
+  whole = linkage.cluster(Distances(6, (a, b) => if a / 2 == b / 2 { 10 } else { 50 }))
+  expect cut(whole, level_for_groups(whole, 2)) == [[0, 1], [2, 3], [4, 5]]
 }

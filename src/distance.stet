@@ -80,6 +80,10 @@ test "opposites are alike by strength, and far apart by sign" {
   expect Likeness.signed.distance(1.0) == 0
 }
 
+test "a distance is rounded to the nearest millionth" {
+  expect Likeness.signed.distance(each(0.4999996, 0.5000004)) == 500_000
+}
+
 test "an average leaves out what's unknown" {
   expect Average.of(10).plus(Average.of(none)).plus(Average.of(20)).value() == 15
   expect Average.of(none).value() is none
