@@ -69,6 +69,7 @@ test "a damaged table is refused" {
   expect refusal("a\n1\n", Dialect { skip: ["a"] }) == "the table has no columns to compare"
   expect refusal("a\n1\n", Dialect { skip: ["b"] }) == `there's no column "b" to skip`
   expect refusal("a,b\n1,2\n3\n") == "line 3 has 1 cell, but the header has 2"
+  expect refusal("a,b\n1,2\n3,4,5\n") == "line 3 has 3 cells, but the header has 2"
   expect refusal("a,b\n1,\"2\n") == "line 2: a quote isn't closed"
 }
 

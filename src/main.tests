@@ -88,6 +88,14 @@ test "columns that can't be scored are kept, and each gets a warning" with scena
   })
 }
 
+test "five shared rows are enough by default, and four aren't" with scenarios {
+  with_tool(() => {
+    four_rows = "a,b\n1,1\n2,2\n3,3\n4,4\n"
+    expect run_command("--list", input: four_rows + "5,5\n").stdout == "1\ta\n1\tb\n"
+    expect run_command("--list", input: four_rows + "5,\n,5\n").stdout == "-\ta\n-\tb\n"
+  })
+}
+
 test "each failure has its message and exit code" with scenarios {
   with_tool(() => {
     expect run_command("") == refusal(1, "the table has no columns to compare")
