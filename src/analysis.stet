@@ -118,11 +118,13 @@ pub fn Analysis.groups(self) -> List<Group> {
   var groups = List<Group>(), start = 0
   for at, run in @runs {
     invariant start == @runs[..at].flat_map(each => each).size
+
+    // The groups so far are the runs so far, less the columns that are alone.
     invariant groups.map(group => group.members(order)) == @runs[..at].filter(each => each.size > 1)
     invariant are_in_turn(groups) and every group in groups { group.end <= start }
 
     end = start + run.size
-    prove end <= order.size and order[start..end] == run by { run_is_in_place(@runs, at) }
+    prove end <= order.size and order[start..end] == run
     if cutting.is_group(run) { groups.push(Group { number: groups.size + 1, start, end }) }
     start = end
   }

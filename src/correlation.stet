@@ -195,7 +195,6 @@ fn shared_ranks(column: [Number?], rising: [Size], other: [Number?]) -> List<F64
   rows = rising.filter(row => other[row] is not none)
   spec shared = rows_in_both(column, other)
   prove is_permutation(rows, shared) and is_in_order(rows, column) by {
-    prove rows == rising.filter(row => is_shared(other, other, row))
     narrowing_keeps_order(rising, column, other)
   }
 
@@ -225,13 +224,7 @@ fn shared_ranks(column: [Number?], rising: [Size], other: [Number?]) -> List<F64
       rank_of_ties(column, rows, shared, start, end, row)
     }
 
-    for at, row in rows[start..end] {
-      invariant ranks.size == column.size
-      invariant every done in rows[..start + at] { has_rank(ranks, column, shared, done) }
-      invariant every i in 0..ranks.size { ranks[i] is none or column[i] is not none }
-
-      ranks[row] = F64(start + 1 + end) / 2.0
-    }
+    for row in rows[start..end] { ranks[row] = F64(start + 1 + end) / 2.0 }
 
     start = end
   }
@@ -284,6 +277,13 @@ fn compare(a: Series, b: Series, min_rows: MinRows) -> Pair {
     return Pair { score: :no_variation, shared_rows }
   }
 
+  // Both samples come from the same rows.
+  proof filter_same(
+    range_list(0, a.values.size),
+    row => is_shared(a.values, b.values, row),
+    row => is_shared(b.values, a.values, row),
+  )
+  prove rows_in_both(a.values, b.values) == rows_in_both(b.values, a.values)
   Pair { score: :known(pearson(a.sample(b), b.sample(a))), shared_rows }
 }
 
@@ -317,6 +317,7 @@ proof fn pair_is_either_way(pair: Pair, a: [Number?], b: [Number?], method: Meth
 
   claim is_pair_of(pair, b, a, method, min_rows)
 
+  // The same rows are shared either way.
   count_same(range_list(0, a.size), row => is_shared(a, b, row), row => is_shared(b, a, row))
 }
 

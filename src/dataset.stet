@@ -67,7 +67,6 @@ fn column_names(header: [Text]) -> List<Text> {
   var names = List<Text>()
   for at, wanted in given {
     invariant names.size == at
-    invariant every i, name in names { not names[..i].has(name) }
     invariant every i, name in names { name == given[i] or not given.has(name) }
 
     if not wanted.is_empty() and given.count(other => other == wanted) == 1 {

@@ -15,6 +15,7 @@ proof fn narrowing_keeps_order(rising: [Int], column: [Number?], other: [Number?
   claim is_permutation(kept, rows_in_both(column, other))
   claim is_in_order(kept, column)
 
+  // It's the same whether the rows are filtered before they're sorted or after.
   permutation_filter(rising, rows_in_both(column, column), row => is_shared(other, other, row))
 }
 
