@@ -104,9 +104,18 @@ fn Draft.finish(take self) -> Column {
 
 pub fn Column.has_numbers(self) -> Bool { @values.any(value => value is not none) }
 
+// The guess looks at 20 rows, but a quoted cell may have many lines.
+const lines_to_guess_from = 1000
+
 // A line of spaces has no separator, so it would spoil the guess.
 fn guess_separator(text: Str) -> csv.Separator {
-  csv.guess_separator(text.split('\n').filter(line => not line.is_blank()).join("\n"))
+  var lines = List<Str>()
+  for line in text.split('\n') {
+    if lines.size == lines_to_guess_from { break }
+    if not line.is_blank() { lines.push(line) }
+  }
+
+  csv.guess_separator(lines.join("\n"))
 }
 
 // The first row names the columns.
