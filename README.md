@@ -26,17 +26,38 @@ On four cores, 80 columns of 200,000 rows take 3 s, or 15 s by Spearman's method
 cube of the columns: 1,000 take 3 s and make a 130 MB picture, and 2,500 take 50 s and 2 GB of memory.
 
 ## What's proved, and what's tested
-Proved, for every table that gets a result:
+The proofs begin at the table of numbers that was read, and end at the scores, groups and branches
+that are handed to the drawing. They're about runs that get a result, and don't rule out a crash.
+
+Proved:
 - Each column is in the tree's order exactly once.
-- Flipping only swaps the halves of forks, so it never changes a cluster or its height.
-- Each cluster is one unbroken run of that order. Two columns share a run just when they're joined
-  at or below the cut.
-- A pair is unknown just when it has too few shared rows, or one of the two doesn't vary in them.
-- In the tree's layout, no branch passes through another. This relies on no fork being lower than
-  one inside it, which is checked on every join.
+- Looking up two columns, in either order, gives one answer, and it's about those two. It's unknown
+  just when they have too few shared rows, or one of them doesn't vary in those rows.
+- A score is made from just the shared rows, matched row by row: from their values, or for
+  Spearman's method from their ranks among those rows. The formula that they go into is only tested.
+- The clustering starts from those scores. Flipping only swaps the halves of forks, so it never
+  changes a cluster or its height.
+- Each cluster is one unbroken run of the order. Two columns are in one group just when the tree
+  joins them at or below the cut. Groups don't overlap, and are numbered down the order.
+- `--cut R` cuts at R, and `--groups N` gives at least N groups or fails.
+- The tree's layout has a bar at each fork's height, with arms that lead to that fork's own leaves.
+  No arm passes through a bar or lies along another arm. Bars touch only where tied forks share one.
+- The names that are made from a header all differ.
+- The result is the only file that's written, and `-o` is first checked not to be the file that was
+  named as the table. Another program could still move a file between the check and the save.
+
+Checked on every run, with a crash if it's false:
+- No fork is lower than one inside it. The proofs about the cut and the layout rely on this.
+- Every column has a value or a gap for each row.
 
 Only tested:
-- The scores and their lookup, which clusters are joined and the best flips, against plain versions.
-- Turning all of that into SVG. The tests read the picture back, and check that rows and columns
-  have one order, each cell has its pair's shade, the outlines fit the groups and no strokes cross.
-- Reading the table, the choice of the cut, the listing, and that `-o` can't overwrite the table.
+- Against plain versions: reading the table and refusing a value that can't be read, the formula for
+  r, which clusters are joined and how high, the best flips, the automatic cut, that `--groups`
+  takes the highest cut and fails only if there's none, and the list.
+- All of the SVG. The tests read it back as a viewer would. They check the names' order and places,
+  each cell's shade and number, the hatching, the key, the outlines and bands, the forks and the cut
+  against the axis, and that nothing is cut off or covered. Text is measured as Helvetica, so a much
+  wider font might not fit.
+- That each option reaches the step that it's for, the messages and the exit codes.
+- That `-o` can't overwrite a table that's given as `< FILE`. The command can't protect a table that
+  comes through a pipe, or one that the shell itself writes to, as with `> FILE`.
