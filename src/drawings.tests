@@ -83,4 +83,4 @@ pub fn wide_table(width: Int) -> Text {
 
 // The widest picture that shows its scores, the first that doesn't, and one with the smallest
 // cells.
-pub fn each_wide_drawing() -> Drawing { draw(wide_table(each(30, 31, 70))) }
+pub fn each_wide_drawing() -> Drawing { draw(wide_table(each(30, 31, 80))) }
