@@ -28,6 +28,13 @@ test "the separator is found" {
   expect names("\u{feff}a{separator}b\r\n1{separator}2\r\n") == ["a", "b"]
 }
 
+test "a comma before each name's unit isn't taken for the separator" {
+  dialect = Dialect { decimal_comma: true }
+  text = "height, cm;weight, kg\n1,5;2,25\n{each("3,5;4,75", "3,5;4")}\n"
+  expect names(text, dialect) == ["height, cm", "weight, kg"]
+  expect first_values(text, dialect) == [1.5, 3.5]
+}
+
 test "blank and repeated names are told apart" {
   expect names(",x,\"y, z\", x\n") == ["column 1", "x (column 2)", "y, z", "x (column 4)"]
 }
