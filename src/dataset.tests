@@ -123,6 +123,56 @@ test "each value stays in its row and column, and one that can't be read is refu
     == kept.map(at => Column { name: header[at], values: rows.map(row => row[at].value()) })
 }
 
+table Mark  | text: Str {
+  comma     | ","
+  semicolon | ";"
+  tab       | "\t"
+  bar       | "|"
+}
+
+type Marks = List<Mark> where it.size <= 2
+type Place = Int where 0 <= it <= 2
+
+// A phrase such as "x, y; y".
+fn phrase(start: Str, marks: Marks) -> Text { start + marks.map(mark => "{mark.text} y").join("") }
+
+// Quotes only what it has to, as a spreadsheet does.
+fn export_row(cells: [Text], separator: Mark) -> Text {
+  quoted: List<Text> =
+    cells.map(cell => if cell.contains(separator.text) { "\"{cell}\"" } else { cell })
+  quoted.join(separator.text) + "\n"
+}
+
+test "a table is read as it was written, whatever other separators its cells hold" (
+  in_names: [Marks; 3],
+  in_notes: Marks,
+  notes_at: Place,
+  quarters: [[i8; 2]; 3],
+  decimal_comma: Bool,
+) {
+  header = List.filled_by(3, at => phrase("c{at}", in_names[at]))
+  var expected: List<List<Number?>> = [[], []]
+  var rows: List<List<Text>> = [header]
+  for row in quarters {
+    var cells = List<Text>()
+    for at, count in row {
+      value = F64(count) / 4.0
+      expected[at].push(value)
+      cells.push("{value}".replace(".", if decimal_comma { "," } else { "." }))
+    }
+
+    cells.insert(notes_at, phrase("note", in_notes))
+    rows.push(cells)
+  }
+
+  expected.insert(notes_at, [none, none, none])
+  for separator in Mark.all {
+    text = rows.map(row => export_row(row, separator)).join("")
+    expect parse(text, Dialect { decimal_comma }).columns
+      == List.filled_by(3, at => Column { name: header[at], values: expected[at] })
+  }
+}
+
 test "no text makes the reader panic or hang" (text: Text) {
   _ = tasks.isolated(limits: tasks.Limits { cpu: :total(5s) }, () => refusal("a,b\n{text}"))
 }
