@@ -22,6 +22,7 @@ SPEC.md doesn't settle these. Each has the answer that the program gives today.
 - A gap is an empty cell, or NA, N/A, #N/A, NaN, null, None, ?, - or a point, in either case.
   `--missing` adds to these, and a number that it names matches by value.
 - Spaces around a cell, and blank lines, are ignored. A row of the wrong width is refused.
+- If several separators fit the first 20 rows, the one that leaves the most numbers is taken.
 - A column that mixes numbers with other text, infinities included, is refused, with the line.
 - With `--decimal-comma`, a cell that has a point isn't a number.
 - A blank name becomes "column 3", and a repeated one "x (column 3)". If the header has that name

@@ -1,6 +1,7 @@
 // Reads a table of measurements from delimited text.
 import csv
 import unicode
+import ./separator
 
 pub type Number = F64 where it.is_finite()
 
@@ -104,23 +105,9 @@ fn Draft.finish(take self) -> Column {
 
 pub fn Column.has_numbers(self) -> Bool { @values.any(value => value is not none) }
 
-// The guess looks at 20 rows, but a quoted cell may have many lines.
-const lines_to_guess_from = 1000
-
-// A line of spaces has no separator, so it would spoil the guess.
-fn guess_separator(text: Str) -> csv.Separator {
-  var lines = List<Str>()
-  for line in text.split('\n') {
-    if lines.size == lines_to_guess_from { break }
-    if not line.is_blank() { lines.push(line) }
-  }
-
-  csv.guess_separator(lines.join("\n"))
-}
-
 // The first row names the columns.
 pub fn parse(text: Str, dialect: Dialect = Dialect {}) -> Dataset {
-  var reader = csv.reader(text, guess_separator(text))
+  var reader = csv.reader(text, separator.guess(text))
   if not next_row(edit reader) { fail Problem.no_columns }
   names = column_names(reader.row)
   for name in dialect.skip {

@@ -35,6 +35,10 @@ test "a comma before each name's unit isn't taken for the separator" {
   expect first_values(text, dialect) == [1.5, 3.5]
 }
 
+test "nor is a comma in the names and in a column of text" {
+  expect names("who;a, y;b, y\nLee, J;0;0\n") == ["who", "a, y", "b, y"]
+}
+
 test "blank and repeated names are told apart" {
   expect names(",x,\"y, z\", x\n") == ["column 1", "x (column 2)", "y, z", "x (column 4)"]
 }
@@ -78,6 +82,10 @@ test "a damaged table is refused" {
   expect refusal("a,b\n1,2\n3\n") == "line 3 has 1 cell, but the header has 2"
   expect refusal("a,b\n1,2\n3,4,5\n") == "line 3 has 3 cells, but the header has 2"
   expect refusal("a,b\n1,\"2\n") == "line 2: a quote isn't closed"
+}
+
+test "a damaged table isn't read by another separator that happens to fit" {
+  expect refusal("a,b,x|y\n1,2,p|q\n3,p|q\n") == "line 3 has 2 cells, but the header has 3"
 }
 
 type Entry = whole(i8) | padded(i8) | gap(Spelling) | word
@@ -140,7 +148,7 @@ fn phrase(start: Str, marks: Marks) -> Text { start + marks.map(mark => "{mark.t
 fn export_row(cells: [Text], separator: Mark) -> Text {
   quoted: List<Text> =
     cells.map(cell => if cell.contains(separator.text) { "\"{cell}\"" } else { cell })
-  quoted.join(separator.text) + "\n"
+  quoted.join(separator.text)
 }
 
 test "a table is read as it was written, whatever other separators its cells hold" (
@@ -149,6 +157,7 @@ test "a table is read as it was written, whatever other separators its cells hol
   notes_at: Place,
   quarters: [[i8; 2]; 3],
   decimal_comma: Bool,
+  has_cr: Bool,
 ) {
   header = List.filled_by(3, at => phrase("c{at}", in_names[at]))
   var expected: List<List<Number?>> = [[], []]
@@ -166,8 +175,9 @@ test "a table is read as it was written, whatever other separators its cells hol
   }
 
   expected.insert(notes_at, [none, none, none])
+  ending = if has_cr { "\r\n" } else { "\n" }
   for separator in Mark.all {
-    text = rows.map(row => export_row(row, separator)).join("")
+    text = rows.map(row => export_row(row, separator) + ending).join("")
     expect parse(text, Dialect { decimal_comma }).columns
       == List.filled_by(3, at => Column { name: header[at], values: expected[at] })
   }

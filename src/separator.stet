@@ -1,0 +1,56 @@
+// Works out which character separates a table's cells.
+import csv { Separator }
+import unicode
+
+const choices: List<Separator> = [',', ';', '\t', '|']
+const rows_to_judge = 20
+const lines_to_judge = 1000  // A quoted cell may have many lines.
+
+// A blank line has no separator, so it would spoil the guess.
+fn first_lines(text: Str) -> Text {
+  var lines = List<Str>()
+  for line in text.trim_prefix("\u{feff}").split('\n') {
+    if lines.size == lines_to_judge { break }
+    if not unicode.trim(line).is_empty() { lines.push(line) }
+  }
+
+  lines.join("\n") + "\n"
+}
+
+// The first rows as this separator would split them, or no rows if they'd be malformed.
+fn first_rows(sample: Str, separator: Separator) -> List<List<Text>> {
+  var reader = csv.reader(sample, separator), rows = List<List<Text>>()
+  while rows.size < rows_to_judge {
+    has_row = reader.next() catch _ { return [] }
+    if not has_row { break }
+    rows.push(reader.row)
+  }
+
+  rows
+}
+
+fn are_split_evenly(rows: [List<Text>]) -> Bool {
+  rows is [header, ..] and header.size > 1 and rows.all(row => row.size == header.size)
+}
+
+fn looks_like_number(cell: Str) -> Bool {
+  unicode.trim(cell).replace(",", ".").to_float() is not none
+}
+
+// Several separators may split a table evenly, as with "height, cm;weight, kg" above "1,5;2,5". A
+// wrong one runs numbers together or cuts them short, so this takes the one that leaves the most
+// numbers, and then the longest.
+pub fn guess(text: Str) -> Separator {
+  sample = first_lines(text)
+  var candidates = choices.filter(choice => are_split_evenly(first_rows(sample, choice)))
+
+  // This one allows for uneven rows, so that a damaged table is refused at the right line.
+  candidates.push(csv.guess_separator(sample))
+  best = candidates.min_by(candidate => {
+    rows = first_rows(sample, candidate)
+    numbers = rows.flat_map(row => row.filter(cell => looks_like_number(cell)))
+    (-numbers.size, -numbers.sum(number => number.size))
+  })
+
+  best else panic("there's always a candidate")
+}
