@@ -43,5 +43,8 @@ diff original in
 expect_exit 2 "$PROGRAM" missing
 expect_text err 'no such file or folder'
 
+ln -s loop loop
+expect_exit 3 "$PROGRAM" in -o loop
+
 expect_exit 0 "$PROGRAM" --help
 expect_text out usage
