@@ -43,8 +43,13 @@ diff original in
 expect_exit 2 "$PROGRAM" missing
 expect_text err 'no such file or folder'
 
+# Whatever is wrong with the result's place, and however the table arrives, the code is 3.
 ln -s loop loop
-expect_exit 3 "$PROGRAM" in -o loop
+for place in "$(printf '%0300d' 0)" loop loop/out missing/out in/out . /dev/full; do
+  expect_exit 3 "$PROGRAM" in -o "$place"
+  expect_exit 3 "$PROGRAM" -o "$place" < in
+  cat in | expect_exit 3 "$PROGRAM" -o "$place"
+done
 
 expect_exit 0 "$PROGRAM" --help
 expect_text out usage
