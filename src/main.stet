@@ -69,7 +69,8 @@ fn refuse_to_overwrite(table: io.Stat?, output: Path?) {
   }
 
   (some(source), some(path)) = (table, output) else return
-  if io.stat(path) is some(target) and target.is_same_file(source) {
+  existing = io.stat(path) catch e { fail lost_output("{e}") }
+  if existing is some(target) and target.is_same_file(source) {
     fail bad_command("--out would overwrite the table")
   }
 }
