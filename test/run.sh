@@ -38,6 +38,11 @@ expect_exit 2 "$PROGRAM" link -o twin
 expect_text err 'would overwrite the table'
 expect_exit 2 "$PROGRAM" -o in < in
 expect_text err 'would overwrite the table'
+
+# So it is when the command can't tell which file it's reading.
+cat in | expect_exit 2 "$PROGRAM" -o in
+expect_exit 2 "$PROGRAM" -o in 0<> in
+{ read -r _; expect_exit 2 "$PROGRAM" -o in; } < in
 diff original in
 
 expect_exit 2 "$PROGRAM" missing
