@@ -121,3 +121,36 @@ test "the table is never overwritten" with scenarios {
     expect read_file("in") == weather
   })
 }
+
+type RowNumber = Int where 1 <= it <= 6
+type RowNumbers = List<RowNumber> where 1 <= it.size <= 8
+type Edit = untouched | new_header | no_header | new_values | windows_text
+
+// What filters such as grep, sort, tail and sed might make of the table.
+fn filtered(kept: RowNumbers, change: Edit) -> Text {
+  lines = weather.lines()
+  (header, rows) = (lines[0] + "\n", kept.map(at => lines[at] + "\n").join(""))
+  match change {
+    :untouched => header + rows
+    :new_header => "a,b,c,d\n" + rows
+    :no_header => rows
+    :new_values => header + rows.replace("\n", "0\n")
+    :windows_text => "\u{feff}{header}{rows}\n".replace("\n", "\r\n")
+  }
+}
+
+test "a table that's piped in is never overwritten, but its earlier results are" (
+  kept: RowNumbers,
+  change: Edit,
+) with scenarios {
+  input = filtered(kept, change)
+  with_tool(() => {
+    refused = run_command("-o in", input: input)
+    expect read_file("in") == weather
+    expect refused == refusal(2, "--out would overwrite the table")
+    for options in ["--list", "", "--list"] {
+      expect run_command("{options} -o out", input: input).exit_code == 0
+      expect read_file("out") == run_command(options, input: input).stdout
+    }
+  })
+}
