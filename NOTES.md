@@ -41,3 +41,5 @@ SPEC.md doesn't settle these. Each has the answer that the program gives today.
 - In the automatic cut, a column that's alone has a silhouette of 0. One with no other cluster to be
   compared with has a quarter of its mean correlation with its own, so one tight group stays whole.
 - Cells show their scores if there are at most 30 columns.
+- `-o` refuses any file that has the table's first or last line, even a copy or another table with
+  the same header. It replaces any other file without asking.

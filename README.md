@@ -59,5 +59,6 @@ Only tested:
   against the axis, and that nothing is cut off or covered. Text is measured as Helvetica, so a much
   wider font might not fit.
 - That each option reaches the step that it's for, the messages and the exit codes.
-- That `-o` can't overwrite a table that's given as `< FILE`. The command can't protect a table that
-  comes through a pipe, or one that the shell itself writes to, as with `> FILE`.
+- That `-o` can't overwrite a table that's given as `< FILE`, or that's piped in with its first or
+  last line unchanged. The command doesn't protect one whose every line is changed on the way, as by
+  `cut`, or one that the shell itself writes to, as with `> FILE` or `>> FILE`.

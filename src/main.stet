@@ -10,7 +10,12 @@ import ./picture
 
 // The result is all that's ever written, and only to a path that was checked against the table.
 claim never uses files except [files.read, io.save_or_print]
-claim before io.save_or_print(path, _) { read_input(output: path) returned _ }
+
+claim before io.save_or_print(path, _) {
+  any read_input(_, output) returned table {
+    output == path and refuse_to_overwrite_source(table, path) returned _
+  }
+}
 
 type GroupCount = Int where it >= 1
 
@@ -61,6 +66,7 @@ type Failure { exit_code: u8, message: Text }
 fn bad_table(message: Str) -> Failure { Failure { exit_code: 1, message } }
 fn bad_command(message: Str) -> Failure { Failure { exit_code: 2, message } }
 fn lost_output(message: Str) -> Failure { Failure { exit_code: 3, message } }
+fn would_overwrite() -> Failure { bad_command("--out would overwrite the table") }
 
 fn refuse_to_overwrite(table: io.Stat?, output: Path?) {
   claim if succeeds and table is some(source) and output is some(path) {
@@ -70,9 +76,7 @@ fn refuse_to_overwrite(table: io.Stat?, output: Path?) {
 
   (some(source), some(path)) = (table, output) else return
   existing = io.stat(path) catch e { fail lost_output("{e}") }
-  if existing is some(target) and target.is_same_file(source) {
-    fail bad_command("--out would overwrite the table")
-  }
+  if existing is some(target) and target.is_same_file(source) { fail would_overwrite() }
 }
 
 // Reads the named file or standard input, unless that's the file that the result would replace.
@@ -93,6 +97,36 @@ fn read_input(input: Path?, output: Path?) -> List<u8> {
   redirected.read_all()
 }
 
+// A pipe doesn't say which file it came from, and filters such as grep may lie between. But a file
+// that has the table's first or last line is taken to be data, and not an earlier result.
+fn could_be_source(path: Path, table: [u8]) -> Bool {
+  if not (io.stat(path) is some(file) and file.kind is :file and file.size > 0) { return false }
+
+  rows = (table.strip_prefix("\u{feff}") else table).trim()
+  (first, last) = (rows.cut('\n').0.trim(), (rows.cut_last('\n').1 else rows).trim())
+  var is_found = false
+  io.open(path).each_line(line => {
+    if line.trim() == first or line.trim() == last { is_found = true }
+  })
+
+  is_found
+}
+
+fn refuse_to_overwrite_source(table: [u8], output: Path?) {
+  claim if succeeds and output is some(path) {
+    could_be_source(path, table) returned false
+      or could_be_source(path, table) failed io.Error { reason: :denied, .. }
+  }
+
+  path = output else return
+  is_source = could_be_source(path, table) catch e {
+    if e.reason is :denied { return }  // The user couldn't have piped it in, either.
+    fail lost_output("{e}")
+  }
+
+  if is_source { fail would_overwrite() }
+}
+
 fn parse_table(bytes: [u8], dialect: Dialect) -> dataset.Dataset {
   text = bytes.utf8() else fail bad_table("the table isn't UTF-8 text")
   dataset.parse(text, dialect) catch problem { fail bad_table(problem.message()) }
@@ -105,6 +139,7 @@ fn run(options: Options) {
   output = options.out?.path()
   bytes = read_input(input, output) catch io.Error(e) { fail bad_command("{e}") }
   measurements = parse_table(bytes, options.dialect())
+  refuse_to_overwrite_source(bytes, output)
   found = analysis.analyze(measurements, options.recipe()) catch few {
     fail bad_table("no cut of the tree gives more than {few.most.with_noun("group", "groups")}")
   }
