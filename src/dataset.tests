@@ -65,6 +65,11 @@ test "a number can stand for a gap, however it's written" {
   expect first_values("a,b\n{marker},1\n2,2\n", Dialect { missing: ["-999"] }) == [none, 2.0]
 }
 
+test "a gap's number can be named with a point, though the table has decimal commas" {
+  dialect = Dialect { missing: ["-99.9"], decimal_comma: true }
+  expect first_values("a;b\n-99,9;1\n2,5;2\n", dialect) == [none, 2.5]
+}
+
 test "only finite numbers are numbers" {
   expect parse("a,b\n1,1\n{each("inf", "-Infinity", "1e999")},2\n") fails :not_a_number(3, _, _)
 }
