@@ -70,6 +70,28 @@ test "a gap's number can be named with a point, though the table has decimal com
   expect first_values("a;b\n-99,9;1\n2,5;2\n", dialect) == [none, 2.5]
 }
 
+// Some ways to write a number of tenths.
+fn spellings(tenths: Int, mark: Str) -> List<Text> {
+  plain = (F64(tenths) / 10.0).to_fixed(1).replace(".", mark)
+  [plain, "{plain}0", " {plain} ", "{tenths}e-1"]
+}
+
+test "a number is a gap just if it has the value that was named, however either is written" (
+  marker: i8,
+  other: i8,
+  decimal_comma: Bool,
+) {
+  mark = if decimal_comma { "," } else { "." }
+  for named in spellings(marker, ".") + spellings(marker, mark) {
+    for tenths in [marker, other] {
+      for cell in spellings(tenths, mark) {
+        values = first_values("a;b\n{cell};\n", Dialect { missing: [named], decimal_comma })
+        expect (values[0] is none) == (tenths == marker)
+      }
+    }
+  }
+}
+
 test "only finite numbers are numbers" {
   expect parse("a,b\n1,1\n{each("inf", "-Infinity", "1e999")},2\n") fails :not_a_number(3, _, _)
 }
