@@ -24,7 +24,8 @@ SPEC.md doesn't settle these. Each has the answer that the program gives today.
 - Spaces around a cell, and blank lines, are ignored. A row of the wrong width is refused.
 - If several separators fit the first 20 rows, the one that leaves the most numbers is taken.
 - A column that mixes numbers with other text, infinities included, is refused, with the line.
-- With `--decimal-comma`, a cell that has a point isn't a number.
+- With `--decimal-comma`, a cell that has a point isn't a number. `--missing` takes either mark, but
+  a point before just three digits may separate thousands, so that matches only as it's spelled.
 - A blank name becomes "column 3", and a repeated one "x (column 3)". If the header has that name
   too, " (column 3)" is added until it's unique. `--skip` takes those names.
 - A column that can't be scored even against itself has an unknown diagonal cell, and gets a

@@ -41,10 +41,10 @@ const usual_gaps: List<Text> = ["", "NA", "N/A", "#N/A", "NaN", "null", "None", 
 type Cell = number(Number) | gap | other
 
 fn Dialect.parse_cell(self, cell: Str) -> Cell {
-  if @missing.any(spelling => spelling == cell) { return :gap }
+  if @missing.any(spelling => unicode.trim(spelling) == cell) { return :gap }
   if @parse_number(cell) is some(number) {
     // A marker such as -999 is often exported as -999.0.
-    is_marker = @missing.any(spelling => @parse_number(spelling) == number)
+    is_marker = @missing.any(spelling => @parse_marker(unicode.trim(spelling)) == number)
     return if is_marker { :gap } else { :number(number) }
   }
 
@@ -56,6 +56,13 @@ fn Dialect.parse_number(self, cell: Str) -> F64? {
 
   // Beside decimal commas, a point separates thousands, so 1.500 mustn't be read as 1.5.
   if cell.has('.') { none } else { cell.replace(",", ".").to_float() }
+}
+
+// A marker may be written as in the table, or with a point, as other numbers in a command are. But
+// beside decimal commas, 1.000 may be a thousand, and mustn't make a gap of every 1.
+fn Dialect.parse_marker(self, spelling: Str) -> F64? {
+  could_be_thousands = spelling.cut('.').1 is some(digits) and digits.size == 3
+  @parse_number(spelling) else if could_be_thousands { none } else { spelling.to_float() }
 }
 
 // Returns a name for each column. Blank and repeated names are told apart by their positions.

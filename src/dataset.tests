@@ -70,6 +70,11 @@ test "a gap's number can be named with a point, though the table has decimal com
   expect first_values("a;b\n-99,9;1\n2,5;2\n", dialect) == [none, 2.5]
 }
 
+test "a gap whose point may separate thousands matches only its own spelling" {
+  dialect = Dialect { missing: ["1.000"], decimal_comma: true }
+  expect first_values("a;b\n1.000;1\n1;2\n", dialect) == [none, 1.0]
+}
+
 // Some ways to write a number of tenths.
 fn spellings(tenths: Int, mark: Str) -> List<Text> {
   plain = (F64(tenths) / 10.0).to_fixed(1).replace(".", mark)
