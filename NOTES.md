@@ -27,7 +27,8 @@ SPEC.md doesn't settle these. Each has the answer that the program gives today.
 - With `--decimal-comma`, a cell that has a point isn't a number. `--missing` takes either mark, but
   a point before just three digits may separate thousands, so that matches only as it's spelled.
 - A blank name becomes "column 3", and a repeated one "x (column 3)". If the header has that name
-  too, " (column 3)" is added until it's unique. `--skip` takes those names.
+  too, " (column 3)" is added until it's unique. `--skip` takes those names. Names count as repeated
+  if they differ only in the kind or amount of space, in unseen characters or in an accent's encoding.
 - A column that can't be scored even against itself has an unknown diagonal cell, and gets a
   warning on standard error.
 - An unknown pair has no say in a mean, so it may lie inside a group. Clusters with no known pair

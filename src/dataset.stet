@@ -65,26 +65,42 @@ fn Dialect.parse_marker(self, spelling: Str) -> F64? {
   @parse_number(spelling) else if could_be_thousands { none } else { spelling.to_float() }
 }
 
+// What a reader can make out of a name. A viewer runs spaces together, and a control character is
+// shown as a space or as U+FFFD.
+fn look(name: Str) -> Text {
+  var seen = ""
+  for c in name.chars {
+    if unicode.is_default_ignorable(c) { continue }
+    seen.push_char(if c.is_unsafe_to_print() or c is '\u{fffd}'..='\u{ffff}' { ' ' } else { c })
+  }
+
+  unicode.nfc(unicode.words(seen).join(" "))
+}
+
 // Returns a name for each column. Blank and repeated names are told apart by their positions.
 fn column_names(header: [Text]) -> List<Text> {
   // No two columns can be mistaken for each other, or be skipped by one name.
   claim result.size == header.size
   claim every at, name in result { not result[..at].has(name) }
+  claim every at, name in result {
+    every earlier in result[..at] { look(earlier) != look(name) }
+  }
 
   given = header.map(cell => unicode.trim(cell))
-  var names = List<Text>()
+  given_looks = given.map(name => look(name))
+  var names = List<Text>(), looks = List<Text>()
   for at, wanted in given {
-    invariant names.size == at
-    invariant every i, name in names { name == given[i] or not given.has(name) }
+    invariant names.size == at and looks == names.map(name => look(name))
+    invariant every i, each in looks { each == given_looks[i] or not given_looks.has(each) }
 
-    if not wanted.is_empty() and given.count(other => other == wanted) == 1 {
-      names.push(wanted)
-      continue
+    is_blank = given_looks[at].is_empty()
+    var name: Text = if is_blank { "column {at + 1}" } else { wanted }
+    if is_blank or given_looks.count(other => other == given_looks[at]) > 1 {
+      // The header may itself have the name that's made up here.
+      while given_looks.has(look(name)) or looks.has(look(name)) { name.add(" (column {at + 1})") }
     }
 
-    // The header may itself have the name that's made up here.
-    var name: Text = if wanted.is_empty() { "column {at + 1}" } else { wanted }
-    while given.has(name) or names.has(name) { name.add(" (column {at + 1})") }
+    looks.push(look(name))
     names.push(name)
   }
 

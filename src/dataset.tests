@@ -49,6 +49,11 @@ test "a made-up name never repeats one that the header has" {
   expect names(",column 1\n", Dialect { skip: ["column 1"] }) == ["column 1 (column 1)"]
 }
 
+test "names that only look blank or repeated are told apart too, and others are left alone" {
+  expect names("a b,a  b,\u{200b},c  d,C d\n")
+    == ["a b (column 1)", "a  b (column 2)", "column 3", "c  d", "C d"]
+}
+
 test "a column of text is kept, with no values" {
   expect first_values("id,a\nann,1\nbob,2\n") == [none, none]
 }
