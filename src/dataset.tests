@@ -23,6 +23,10 @@ test "a line of spaces is blank" {
   expect first_values(text) == [1.0, 3.0]
 }
 
+test "a space before a quoted name is ignored" {
+  expect names("\"a\", \"b\"\n1, 2\n") == ["a", "b"]
+}
+
 test "the separator is found" {
   separator = each(",", ";", "\t", "|")
   expect names("\u{feff}a{separator}b\r\n1{separator}2\r\n") == ["a", "b"]
