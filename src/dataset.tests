@@ -224,6 +224,25 @@ test "a table is read as it was written, whatever other separators its cells hol
   }
 }
 
+data Dress { is_quoted: Bool, space_before: Bool, space_after: Bool }
+
+fn Dress.on(self, cell: Str) -> Text {
+  quote = if @is_quoted { "\"" } else { "" }
+  (before, after) = (if @space_before { " " } else { "" }, if @space_after { " " } else { "" })
+  "{before}{quote}{cell}{quote}{after}"
+}
+
+test "quotes and spaces around the cells change nothing" (dress: [[Dress; 3]; 3], separator: Mark) {
+  plain = "a,b,c\n1,,2\n,3,\n"
+  var text = ""
+  for row, line in plain.lines() {
+    cells = line.split(',').list()
+    text.add(List.filled_by(3, at => dress[row][at].on(cells[at])).join(separator.text) + "\n")
+  }
+
+  expect parse(text).columns == parse(plain).columns
+}
+
 test "no text makes the reader panic or hang" (text: Text) {
   _ = tasks.isolated(limits: tasks.Limits { cpu: :total(5s) }, () => refusal("a,b\n{text}"))
 }
