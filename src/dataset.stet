@@ -130,7 +130,16 @@ pub fn Column.has_numbers(self) -> Bool { @values.any(value => value is not none
 
 // The first row names the columns.
 pub fn parse(text: Str, dialect: Dialect = Dialect {}) -> Dataset {
-  var reader = csv.reader(text, separator.guess(text))
+  mark = separator.guess(text)
+
+  // Trimming copies the whole table, and few tables need it.
+  parse_strictly(text, mark, dialect) catch :malformed(_) {
+    parse_strictly(separator.trim_around_quotes(text, mark), mark, dialect)
+  }
+}
+
+fn parse_strictly(text: Str, mark: csv.Separator, dialect: Dialect) -> Dataset {
+  var reader = csv.reader(text, mark)
   if not next_row(edit reader) { fail Problem.no_columns }
   names = column_names(reader.row)
   for name in dialect.skip {

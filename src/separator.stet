@@ -17,9 +17,15 @@ fn first_lines(text: Str) -> Text {
   lines.join("\n") + "\n"
 }
 
+// The reader would refuse a space between a separator and a quote, as in `"a", "b"`.
+pub fn trim_around_quotes(text: Str, separator: Separator) -> Text {
+  csv.repair(text, separator, csv.Leniency { trim_around_quotes: true })
+}
+
 // The first rows as this separator would split them, or no rows if they'd be malformed.
 fn first_rows(sample: Str, separator: Separator) -> List<List<Text>> {
-  var reader = csv.reader(sample, separator), rows = List<List<Text>>()
+  trimmed = trim_around_quotes(sample, separator)
+  var reader = csv.reader(trimmed, separator), rows = List<List<Text>>()
   while rows.size < rows_to_judge {
     has_row = reader.next() catch _ { return [] }
     if not has_row { break }
