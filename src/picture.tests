@@ -198,6 +198,10 @@ test "the picture has room for long names, and for a long title" {
   check_visible(Page(svg(draw("a\n1\n").found, title: words)))
 }
 
+test "a name of wide Cyrillic letters isn't cut off" {
+  check_visible(draw("{"Щ".repeat(30)},b\n1,2\n").page)
+}
+
 test "the picture of a wide table is right too" {
   drawing = each_wide_drawing()
   expect drawing.groups().size == 5
