@@ -202,6 +202,14 @@ test "a name of wide Cyrillic letters isn't cut off" {
   check_visible(draw("{"Щ".repeat(30)},b\n1,2\n").page)
 }
 
+test "no character is wider than the room that's left for it" {
+  for code in 32..0x3000 {
+    c = Char.of(u32(code)) else panic("the surrogates come later")
+    label = Shape { tag: "text", attributes: Map.of_pairs([("font-size", "100")]), text: "{c}" }
+    expect label.area().right <= F64(frame.text_width(label.text, 100))
+  }
+}
+
 test "the picture of a wide table is right too" {
   drawing = each_wide_drawing()
   expect drawing.groups().size == 5
