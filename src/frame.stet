@@ -34,7 +34,8 @@ pub fn text_width(text: Str, font: Int) -> Int {
       'm' | 'w' | 'M' | 'W' | '@' | '%' => 102
       'i' | 'j' | 'l' | 'f' | 'r' | 't' | ' ' | '.' | ',' | '(' | ')' => 40
       'a'..='z' | '0'..='9' | '_' | '-' => 60
-      else => if unicode.char_width(c) > 1 { 125 } else { 82 }
+      '!'..='~' => 82
+      else => if unicode.char_width(c) > 1 { 125 } else { 102 }
     }
   }
 
