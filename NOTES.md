@@ -8,6 +8,16 @@ SPEC.md doesn't settle these. Each has the answer that the program gives today.
   strong scores on so few rows, so a sparse table deserves a higher number.
 - **Does a column of text, such as an id, count as a column?** Yes, since "each column appears
   exactly once". All of its pairs are unknown, and only `--skip` leaves it out.
+- **May `-o` replace a file that isn't an earlier result?** Yes, unless it has the table's first or
+  last line. So `cut -d, -f2- t | corrmap -o t` loses `t`. The alternative is to refuse any file that
+  doesn't look like a picture or a list, with a `--force`.
+- **Are 16 digits enough?** Values that differ only after about the 16th are read as equal. Times in
+  nanoseconds that span under a few microseconds thus score too low, or "never vary". The alternative
+  is to refuse them, which would also refuse long ids.
+- **Is `--groups N` a least or an exact number?** A least: it takes a cut with more, even if a lower
+  one has just N.
+- **Is a first row of numbers a header?** Yes, since years can name columns. A table with no header
+  thus loses its first row to the names. The alternative is a warning.
 
 ## Rules that must always hold
 1. Each of my columns appears exactly once.
@@ -21,7 +31,8 @@ SPEC.md doesn't settle these. Each has the answer that the program gives today.
 ## Other rules
 - A gap is an empty cell, or NA, N/A, #N/A, NaN, null, None, ?, - or a point, in either case.
   `--missing` adds to these, and a number that it names matches by value.
-- Spaces around a cell, and blank lines, are ignored. A row of the wrong width is refused.
+- Spaces around a cell, and blank lines, are ignored. A row of the wrong width is refused, and so is
+  a quote inside an unquoted cell, or a line that ends in a lone CR.
 - If several separators fit the first 20 rows, the one that leaves the most numbers is taken.
 - A column that mixes numbers with other text, infinities included, is refused, with the line.
 - With `--decimal-comma`, a cell that has a point isn't a number. `--missing` takes either mark, but
@@ -38,10 +49,12 @@ SPEC.md doesn't settle these. Each has the answer that the program gives today.
 - A group has two or more columns. A column that's alone has no outline or number, doesn't count
   toward `--groups`, and is listed with "-".
 - `--groups N` takes the highest cut with at least N groups, which is more than N only if forks are
-  tied. If there's no such cut, it fails and says how many there can be.
+  tied, or if groups have no known pair between them. If there's no such cut, it fails and says how
+  many there can be.
 - `--cut R` keeps a fork at exactly R. Any other cut is drawn halfway between the forks around it.
 - In the automatic cut, a column that's alone has a silhouette of 0. One with no other cluster to be
   compared with has a quarter of its mean correlation with its own, so one tight group stays whole.
-- Cells show their scores if there are at most 30 columns.
+- Cells show their scores if there are at most 30 columns. Scores and the cut's label are rounded to
+  two decimals.
 - `-o` refuses any file that has the table's first or last line, even a copy or another table with
-  the same header. It replaces any other file without asking.
+  the same header.

@@ -39,25 +39,30 @@ Proved:
   changes a cluster or its height.
 - Each cluster is one unbroken run of the order. Two columns are in one group just when the tree
   joins them at or below the cut. Groups don't overlap, and are numbered down the order.
-- `--cut R` cuts at R, and `--groups N` gives at least N groups or fails.
+- `--cut R` cuts at the distance that a score of R would get, and `--groups N` gives at least N groups
+  or fails. The formula for that distance is only tested.
 - The tree's layout has a bar at each fork's height, with arms that lead to that fork's own leaves.
   No arm passes through a bar or lies along another arm. Bars touch only where tied forks share one.
-- The names that are made from a header all differ.
+- The names that are made from a header all differ, even once they're reduced to what a reader can
+  see. That the reduction matches the list and the picture is only tested.
 - The result is the only file that's written, and `-o` is first checked not to be the file that was
-  named as the table. Another program could still move a file between the check and the save.
+  named as the table. A search of it for the table's lines also comes first, and a find stops the
+  save. The search is only tested, and passes over a file that the user can't read. Another program
+  could still move a file between the checks and the save.
 
 Checked on every run, with a crash if it's false:
 - No fork is lower than one inside it. The proofs about the cut and the layout rely on this.
 - Every column has a value or a gap for each row.
 
 Only tested:
+- The choice of the separator, which is a guess if several fit.
 - Against plain versions: reading the table and refusing a value that can't be read, the formula for
   r, which clusters are joined and how high, the best flips, the automatic cut, that `--groups`
   takes the highest cut and fails only if there's none, and the list.
 - All of the SVG. The tests read it back as a viewer would. They check the names' order and places,
   each cell's shade and number, the hatching, the key, the outlines and bands, the forks and the cut
-  against the axis, and that nothing is cut off or covered. Text is measured as Helvetica, so a much
-  wider font might not fit.
+  against the axis, and that nothing is cut off or covered. Text is measured as Helvetica, with a
+  square for each character beyond ASCII, so a long name in a wider font might not fit.
 - That each option reaches the step that it's for, the messages and the exit codes.
 - That `-o` can't overwrite a table that's given as `< FILE`, or that's piped in with its first or
   last line unchanged. The command doesn't protect one whose every line is changed on the way, as by

@@ -123,3 +123,8 @@ test "tied forks can give more groups than were asked for" {
   whole = linkage.cluster(Distances(6, (a, b) => if a / 2 == b / 2 { 10 } else { 50 }))
   expect cut(whole, level_for_groups(whole, 2)) == [[0, 1], [2, 3], [4, 5]]
 }
+
+test "so can groups that have no known pair between them" {
+  whole = linkage.cluster(Distances(4, (a, b) => if a / 2 == b / 2 { 10 + a } else { none }))
+  expect cut(whole, level_for_groups(whole, 1)) == [[0, 1], [2, 3]]
+}
