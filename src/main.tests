@@ -1,5 +1,5 @@
 // These tests run the real main on a simulated machine.
-import server/scenarios { CommandResult, read_file, run_command, start_command }
+import server/scenarios { CommandResult, read_file, run_command, start_command, write_file }
 
 // Depth mirrors height, and wet follows rain.
 const weather = """
@@ -152,5 +152,21 @@ test "a table that's piped in is never overwritten, but its earlier results are"
       expect run_command("{options} -o out", input: input).exit_code == 0
       expect read_file("out") == run_command(options, input: input).stdout
     }
+  })
+}
+
+const with_ids = "id,a,b\n1,1,2\n2,2,4\n3,3,6\n4,4,8\n5,5,9\n"
+const without_ids = "a,b\n1,2\n2,4\n3,6\n4,8\n5,9\n"
+
+fn needs_force(name: Str) -> CommandResult {
+  refusal(2, "\"{name}\" isn't an earlier picture (use --force to replace it)")
+}
+
+test "a table is kept though none of its lines was read" with scenarios {
+  with_tool(() => {
+    write_file("t", with_ids)
+    result = run_command(each("-o t", "-o t in"), input: without_ids)
+    expect read_file("t") == with_ids
+    expect result == needs_force("t")
   })
 }
