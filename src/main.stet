@@ -17,6 +17,21 @@ claim before io.save_or_print(path, _) {
   }
 }
 
+// Whether the place was seen to have nothing to lose, or to begin as a picture does.
+spec fn is_replaceable(path: Path) -> Bool {
+  (any io.stat(named) returned found {
+    named == path and not (found is some(file) and file.kind is :file and file.size > 0)
+  })
+    or every contents: List<u8> {
+      if io.holds(path.display(), contents) { contents.starts_with("<svg ") }
+    }
+}
+
+// Wherever the table came from, a save destroys nothing but a picture.
+claim before io.save_or_print(output, _) {
+  if output is some(path) { is_replaceable(path) }
+}
+
 type GroupCount = Int where it >= 1
 
 // Draws a table's correlations as an SVG heat map, with related columns in blocks beside a tree.

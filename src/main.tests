@@ -1,4 +1,5 @@
 // These tests run the real main on a simulated machine.
+import file_details
 import server/scenarios { CommandResult, read_file, run_command, start_command, write_file }
 
 // Depth mirrors height, and wet follows rain.
@@ -168,5 +169,43 @@ test "a table is kept though none of its lines was read" with scenarios {
     result = run_command(each("-o t", "-o t in"), input: without_ids)
     expect read_file("t") == with_ids
     expect result == needs_force("t")
+  })
+}
+
+// What an existing file begins with. Any bytes may follow.
+table Opening | text: Str {
+  nothing     | ""
+  picture     | "<svg "
+  cut_short   | "<svg"
+  capitals    | "<SVG "
+  indented    | " <svg "
+  marked      | "\u{feff}<svg "
+  prolog      | "<?xml version=\"1.0\"?>\n<svg "
+  blank_line  | "\n"
+  list        | "1\tx\n1\ty\n"
+  other_table | "x,y\n1,2\n"
+}
+
+test "-o replaces a file just if it's empty or begins as a picture does" (
+  opening: Opening,
+  rest: List<u8>,
+  is_piped: Bool,
+  is_linked: Bool,
+  is_list: Bool,
+) with scenarios {
+  had = concat([opening.text, rest])
+  name = if is_linked { "link" } else { "out" }
+  options = "{if is_piped { "-" } else { "in" }} {if is_list { "--list" } else { "" }}"
+  with_tool(() => {
+    write_file("out", had)
+    file_details.make_symlink("out", "link")
+    result = run_command("{options} -o {name}", input: weather)
+    if had.is_empty() or had.starts_with("<svg ") {
+      expect result == CommandResult {}
+      expect read_file("out") == run_command(options, input: weather).stdout
+    } else {
+      expect result == needs_force(name)
+      expect scenarios.read_file_bytes("out") == had
+    }
   })
 }
