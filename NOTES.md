@@ -8,9 +8,6 @@ SPEC.md doesn't settle these. Each has the answer that the program gives today.
   strong scores on so few rows, so a sparse table deserves a higher number.
 - **Does a column of text, such as an id, count as a column?** Yes, since "each column appears
   exactly once". All of its pairs are unknown, and only `--skip` leaves it out.
-- **May `-o` replace a file that isn't an earlier result?** Yes, unless it has the table's first or
-  last line. So `cut -d, -f2- t | corrmap -o t` loses `t`. The alternative is to refuse any file that
-  doesn't look like a picture or a list, with a `--force`.
 - **Are 16 digits enough?** Values that differ only after about the 16th are read as equal. Times in
   nanoseconds that span under a few microseconds thus score too low, or "never vary". The alternative
   is to refuse them, which would also refuse long ids.
@@ -26,7 +23,11 @@ SPEC.md doesn't settle these. Each has the answer that the program gives today.
    with no variation in them, is marked unknown, and no other pair is.
 4. Every cluster is one unbroken run. Flipping a branch never changes who is in a cluster.
 5. The tree's branches never cross.
-6. My table is never overwritten, and a value that can't be read is never dropped in silence.
+6. A value that can't be read is never dropped in silence.
+7. Without `--force`, `-o` never changes an existing file that holds anything but a picture, however
+   my table arrives.
+8. Even with `--force`, `-o` never overwrites my table's own file, or one that's found to have its
+   first or last line.
 
 ## Other rules
 - A gap is an empty cell, or NA, N/A, #N/A, NaN, null, None, ?, - or a point, in either case.
@@ -57,4 +58,7 @@ SPEC.md doesn't settle these. Each has the answer that the program gives today.
 - Cells show their scores if there are at most 30 columns. Scores and the cut's label are rounded to
   two decimals.
 - `-o` refuses any file that has the table's first or last line, even a copy or another table with
-  the same header.
+  the same header. That refusal comes before the one that `--force` lifts.
+- An empty file is replaced even if it can't be read. If a disk error stops the search for the
+  table's lines, `--force` saves nothing, and the exit code is 3.
+- `-o /dev/stdout` is a link like any other, so after `>> FILE` it's FILE that's judged.

@@ -12,8 +12,13 @@ and hovering over a cell in a browser shows its score and how many rows that cam
 
 The table is UTF-8, with a header row, separated by commas, tabs, semicolons or bars. With no file
 it's read from standard input, and with no `-o` the result is printed. `--help` lists every option.
-The exit code is 1 for a table that can't be used, 2 for a wrong option or an unreadable file, and 3
-if the result can't be written. (The example's numbers are made up.)
+The exit code is 1 for a table that can't be used, 2 for a wrong option, an unreadable file or a
+refused `-o`, and 3 if the result can't be written. (The example's numbers are made up.)
+
+`-o` follows links, and replaces an ordinary file only if it's empty or begins with `<svg `, as an
+earlier picture does. Any other, such as an earlier list or a file that can't be read, takes
+`--force`. Even that won't replace the table's own file, or one with its first or last line. Nothing
+guards a file that the shell itself writes to, as with `> FILE` or `>> FILE`.
 
 ## How it works
 1. **Score.** Each pair gets Pearson's r, or Spearman's, from the rows in which both have a value.
@@ -45,10 +50,12 @@ Proved:
   No arm passes through a bar or lies along another arm. Bars touch only where tied forks share one.
 - The names that are made from a header all differ, even once they're reduced to what a reader can
   see. That the reduction matches the list and the picture is only tested.
-- The result is the only file that's written, and `-o` is first checked not to be the file that was
-  named as the table. A search of it for the table's lines also comes first, and a find stops the
-  save. The search is only tested, and passes over a file that the user can't read. Another program
-  could still move a file between the checks and the save.
+- The result is the only file that's written. Without `--force`, it's saved only where there was
+  found to be no ordinary file, an empty one, or one that begins with `<svg `.
+- With or without `--force`, `-o` is first checked not to be the file that was named as the table. A
+  search of it for the table's lines also comes first, and a find stops the save. The search is only
+  tested, and passes over a file that the user can't read. Another program could still change or
+  move a file between any of these checks and the save.
 
 Checked on every run, with a crash if it's false:
 - No fork is lower than one inside it. The proofs about the cut and the layout rely on this.
@@ -64,6 +71,7 @@ Only tested:
   against the axis, and that nothing is cut off or covered. Text is measured as Helvetica, with a
   square for each character beyond ASCII, so a long name in a wider font might not fit.
 - That each option reaches the step that it's for, the messages and the exit codes.
-- That `-o` can't overwrite a table that's given as `< FILE`, or that's piped in with its first or
-  last line unchanged. The command doesn't protect one whose every line is changed on the way, as by
-  `cut`, or one that the shell itself writes to, as with `> FILE` or `>> FILE`.
+- That `-o` does save wherever it may.
+- That even `--force` can't overwrite a table that's given as `< FILE`, or that's piped in with its
+  first or last line unchanged. It does overwrite one whose every line is changed on the way, as by
+  `cut`.

@@ -27,9 +27,11 @@ spec fn is_replaceable(path: Path) -> Bool {
     }
 }
 
-// Wherever the table came from, a save destroys nothing but a picture.
+// Wherever the table came from, a save destroys nothing but a picture, unless the user forces it.
 claim before io.save_or_print(output, _) {
-  if output is some(path) { is_replaceable(path) }
+  if output is some(path) {
+    is_replaceable(path) or any cli.read<Options> returned options { options.force }
+  }
 }
 
 type GroupCount = Int where it >= 1
@@ -38,6 +40,7 @@ type GroupCount = Int where it >= 1
 data Options {
   file: cli.FileOrDash?,  // a CSV or TSV table with a header row (default: standard input)
   out: cli.File?,  // where to save the result (default: standard output)
+  force: Bool,  // let --out replace a file that isn't an earlier picture
   list: Bool,  // list the columns and their groups in place of the picture
   title: Text = picture.default_title,  // the heading of the picture
   method: Method = :pearson,  // how to score a pair
@@ -83,6 +86,10 @@ fn bad_command(message: Str) -> Failure { Failure { exit_code: 2, message } }
 fn lost_output(message: Str) -> Failure { Failure { exit_code: 3, message } }
 fn would_overwrite() -> Failure { bad_command("--out would overwrite the table") }
 
+fn needs_force(path: Path, reason: Str) -> Failure {
+  bad_command("\"{path.display()}\" {reason} (use --force to replace it)")
+}
+
 fn refuse_to_overwrite(table: io.Stat?, output: Path?) {
   claim if succeeds and table is some(source) and output is some(path) {
     last io.stat(path) returned found
@@ -112,10 +119,29 @@ fn read_input(input: Path?, output: Path?) -> List<u8> {
   redirected.read_all()
 }
 
+// Whether there's an ordinary file here with something in it.
+fn has_contents(path: Path) -> Bool {
+  io.stat(path) is some(file) and file.kind is :file and file.size > 0
+}
+
+// Any file but an earlier picture may be a table, and even a list is one.
+fn refuse_to_replace_data(output: Path?) {
+  path = output else return
+  if not (has_contents(path) catch e { fail lost_output("{e}") }) { return }
+
+  start = io.open(path).read_exact(0, picture.opening.size) catch _ {
+    fail needs_force(path, "can't be read")
+  }
+
+  if not (start is some(bytes) and bytes == picture.opening.bytes) {
+    fail needs_force(path, "isn't an earlier picture")
+  }
+}
+
 // A pipe doesn't say which file it came from, and filters such as grep may lie between. But a file
 // that has the table's first or last line is taken to be data, and not an earlier result.
 fn could_be_source(path: Path, table: [u8]) -> Bool {
-  if not (io.stat(path) is some(file) and file.kind is :file and file.size > 0) { return false }
+  if not has_contents(path) { return false }
 
   rows = (table.strip_prefix("\u{feff}") else table).trim()
   (first, last) = (rows.cut('\n').0.trim(), (rows.cut_last('\n').1 else rows).trim())
@@ -127,7 +153,7 @@ fn could_be_source(path: Path, table: [u8]) -> Bool {
   is_found
 }
 
-fn refuse_to_overwrite_source(table: [u8], output: Path?) {
+fn refuse_to_overwrite_source(table: [u8], output: Path?, force: Bool) {
   claim if succeeds and output is some(path) {
     could_be_source(path, table) returned false
       or could_be_source(path, table) failed io.Error { reason: :denied, .. }
@@ -136,6 +162,9 @@ fn refuse_to_overwrite_source(table: [u8], output: Path?) {
   path = output else return
   is_source = could_be_source(path, table) catch e {
     if e.reason is :denied { return }  // The user couldn't have piped it in, either.
+
+    // A file that can't be read is refused as such, but forcing doesn't skip the search.
+    if not force { refuse_to_replace_data(output) }
     fail lost_output("{e}")
   }
 
@@ -154,7 +183,8 @@ fn run(options: Options) {
   output = options.out?.path()
   bytes = read_input(input, output) catch io.Error(e) { fail bad_command("{e}") }
   measurements = parse_table(bytes, options.dialect())
-  refuse_to_overwrite_source(bytes, output)
+  refuse_to_overwrite_source(bytes, output, options.force)
+  if not options.force { refuse_to_replace_data(output) }
   found = analysis.analyze(measurements, options.recipe()) catch few {
     fail bad_table("no cut of the tree gives more than {few.most.with_noun("group", "groups")}")
   }

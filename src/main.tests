@@ -118,7 +118,8 @@ test "each failure has its message and exit code" with scenarios {
 
 test "the table is never overwritten" with scenarios {
   with_tool(() => {
-    expect run_command("in -o ./in") == refusal(2, "--out would overwrite the table")
+    expect run_command("in -o ./in {each("", "--force")}")
+      == refusal(2, "--out would overwrite the table")
     expect read_file("in") == weather
   })
 }
@@ -140,16 +141,19 @@ fn filtered(kept: RowNumbers, change: Edit) -> Text {
   }
 }
 
-test "a table that's piped in is never overwritten, but its earlier results are" (
+test "a table that's piped in is never overwritten, but its earlier results can be" (
   kept: RowNumbers,
   change: Edit,
 ) with scenarios {
   input = filtered(kept, change)
   with_tool(() => {
-    refused = run_command("-o in", input: input)
-    expect read_file("in") == weather
-    expect refused == refusal(2, "--out would overwrite the table")
-    for options in ["--list", "", "--list"] {
+    for options in ["", "--force"] {
+      refused = run_command("{options} -o in", input: input)
+      expect read_file("in") == weather
+      expect refused == refusal(2, "--out would overwrite the table")
+    }
+
+    for options in ["--list", "--force", "--list"] {
       expect run_command("{options} -o out", input: input).exit_code == 0
       expect read_file("out") == run_command(options, input: input).stdout
     }
@@ -159,7 +163,7 @@ test "a table that's piped in is never overwritten, but its earlier results are"
 const with_ids = "id,a,b\n1,1,2\n2,2,4\n3,3,6\n4,4,8\n5,5,9\n"
 const without_ids = "a,b\n1,2\n2,4\n3,6\n4,8\n5,9\n"
 
-fn needs_force(name: Str) -> CommandResult {
+fn not_a_picture(name: Str) -> CommandResult {
   refusal(2, "\"{name}\" isn't an earlier picture (use --force to replace it)")
 }
 
@@ -168,7 +172,7 @@ test "a table is kept though none of its lines was read" with scenarios {
     write_file("t", with_ids)
     result = run_command(each("-o t", "-o t in"), input: without_ids)
     expect read_file("t") == with_ids
-    expect result == needs_force("t")
+    expect result == not_a_picture("t")
   })
 }
 
@@ -186,26 +190,78 @@ table Opening | text: Str {
   other_table | "x,y\n1,2\n"
 }
 
-test "-o replaces a file just if it's empty or begins as a picture does" (
+test "-o replaces a file just if it's empty or begins as a picture does, or with --force" (
   opening: Opening,
   rest: List<u8>,
   is_piped: Bool,
   is_linked: Bool,
   is_list: Bool,
+  is_forced: Bool,
 ) with scenarios {
   had = concat([opening.text, rest])
+  force = if is_forced { "--force" } else { "" }
   name = if is_linked { "link" } else { "out" }
   options = "{if is_piped { "-" } else { "in" }} {if is_list { "--list" } else { "" }}"
   with_tool(() => {
     write_file("out", had)
     file_details.make_symlink("out", "link")
-    result = run_command("{options} -o {name}", input: weather)
-    if had.is_empty() or had.starts_with("<svg ") {
+    result = run_command("{options} -o {name} {force}", input: weather)
+    if is_forced or had.is_empty() or had.starts_with("<svg ") {
       expect result == CommandResult {}
       expect read_file("out") == run_command(options, input: weather).stdout
     } else {
-      expect result == needs_force(name)
+      expect result == not_a_picture(name)
       expect scenarios.read_file_bytes("out") == had
+    }
+  })
+}
+
+test "--force replaces an earlier list but not the table, and alone it does nothing"
+    with scenarios {
+  with_tool(() => {
+    write_file("t", with_ids)
+    expect run_command("t -o t --force") == refusal(2, "--out would overwrite the table")
+    expect run_command("t --skip id --list {each("", "--force")}")
+      == CommandResult { stdout: "1\ta\n1\tb\n" }
+
+    write_file("groups.txt", "1\tx\n1\ty\n")
+    expect run_command("t --list -o groups.txt --force") == CommandResult {}
+    expect read_file("groups.txt") == run_command("t --list").stdout
+  })
+}
+
+test "a file that can't be read is refused, unless it's empty or --force is given" with scenarios {
+  with_tool(() => {
+    write_file("out", each(with_ids, "<svg "))
+    write_file("empty", "")
+    for name in ["out", "empty"] { file_details.chmod("./{name}", 0o200) }
+    expect run_command("in -o out") == refusal(2, `"out" can't be read (use --force to replace it)`)
+    expect run_command("in -o out --force") == CommandResult {}
+    expect run_command("in -o empty") == CommandResult {}
+  })
+}
+
+test "a picture that can't be written isn't blamed on the command" with scenarios {
+  with_tool(() => {
+    write_file("out", "<svg ")
+    file_details.chmod("out", 0o400)
+    expect run_command("in -o out {each("", "--force")}") == refusal(3, `"out": access is denied`)
+  })
+}
+
+test "a disk error lets nothing through, even with --force" with scenarios {
+  with_tool(() => {
+    (call, force) = (each(0..8), each("", "--force"))
+    scenarios.main_host().edit_disk(disk => { disk.failing_calls = [call] })
+    result = run_command("-o in {force}", input: weather)
+    calls_left = scenarios.main_host().edit_disk(disk => replace(edit disk.failing_calls, []))
+    expect read_file("in") == weather
+    if not calls_left.is_empty() {
+      expect result == refusal(2, "--out would overwrite the table")
+    } else if force.is_empty() {
+      expect result == not_a_picture("in")
+    } else {
+      expect result == refusal(3, `"in": the system reported an error`)
     }
   })
 }

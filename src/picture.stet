@@ -8,6 +8,9 @@ import ./heat_map
 
 pub const default_title = "Correlation heat map"
 
+// Every picture begins with this, which is how --out knows that it may replace one.
+pub const opening = "<svg "
+
 pub fn svg(found: Analysis, title: Str = default_title) -> Text {
   frame = Frame(found.names)
   head = Heading(title, found)

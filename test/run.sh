@@ -45,6 +45,29 @@ expect_exit 2 "$PROGRAM" -o in 0<> in
 { read -r _; expect_exit 2 "$PROGRAM" -o in; } < in
 diff original in
 
+# Forcing changes none of that.
+expect_exit 2 "$PROGRAM" link -o twin --force
+expect_exit 2 "$PROGRAM" -o in --force < in
+cat in | expect_exit 2 "$PROGRAM" -o in --force
+expect_text err 'would overwrite the table'
+diff original in
+
+# Without it, a file that isn't a picture is safe even if none of its lines arrives.
+for place in in link twin; do
+  cut -d, -f2- in | expect_exit 2 "$PROGRAM" -o "$place"
+  expect_text err "\"$place\" isn't an earlier picture (use --force"
+done
+diff original in
+
+# A device or a pipe needs no forcing, and isn't read first.
+expect_exit 0 "$PROGRAM" in -o /dev/null
+"$PROGRAM" in --list -o /dev/stdout | diff expected -
+mkfifo pipe
+timeout 20 cat pipe > piped &
+expect_exit 0 "$PROGRAM" in --list -o pipe
+wait $!
+diff expected piped
+
 expect_exit 2 "$PROGRAM" missing
 expect_text err 'no such file or folder'
 
@@ -52,6 +75,7 @@ expect_text err 'no such file or folder'
 ln -s loop loop
 for place in "$(printf '%0300d' 0)" loop loop/out missing/out in/out . /dev/full; do
   expect_exit 3 "$PROGRAM" in -o "$place"
+  expect_exit 3 "$PROGRAM" in -o "$place" --force
   expect_exit 3 "$PROGRAM" -o "$place" < in
   cat in | expect_exit 3 "$PROGRAM" -o "$place"
 done
