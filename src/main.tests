@@ -265,3 +265,24 @@ test "a disk error lets nothing through, even with --force" with scenarios {
     }
   })
 }
+
+const names_warning =
+  "corrmap: the first row has numbers, but was taken as names (see --no-header)\n"
+
+test "a table with no header doesn't lose its first row in silence" with scenarios {
+  flowers = """
+    5.1,1.4,setosa
+    4.9,1.4,setosa
+    4.7,1.3,setosa
+    7.0,4.7,versicolor
+    6.4,4.5,versicolor
+    6.3,6.0,virginica
+    """
+  with_tool(() => {
+    expect run_command("--list", input: flowers) == CommandResult {
+      stdout: "1\t5.1\n1\t1.4\n-\tsetosa\n",
+      stderr: names_warning
+        + "corrmap: column \"setosa\" has no numbers, so its pairs are unknown\n",
+    }
+  })
+}
