@@ -286,3 +286,59 @@ test "a table with no header doesn't lose its first row in silence" with scenari
     }
   })
 }
+
+type Reading = number | gap | word
+
+// A cell of the first row, and how it would be read in any other, given --missing -999.
+table Top       | text: Str   | with_points: Reading | with_commas: Reading {
+  year          | "2020"      | :number              | :number
+  padded        | "\" -1e3\"" | :number              | :number
+  decimal_point | "1.5"       | :number              | :word
+  decimal_comma | "1,5"       | :word                | :number
+  blank         | ""          | :gap                 | :gap
+  usual_gap     | "NA"        | :gap                 | :gap
+  marker        | "-999.0e0"  | :gap                 | :word
+  whole_marker  | "-999"      | :gap                 | :gap
+  infinity      | "inf"       | :word                | :word
+  label         | "height"    | :word                | :word
+}
+
+data Stack { top: Top, below: Reading, is_skipped: Bool }
+
+fn Stack.cell(self, row: Int) -> Text {
+  match @below {
+    :number => if row == 1 { "" } else { "{row}" }
+    :gap => "-999"
+    :word => "note"
+  }
+}
+
+test "there's one warning just if the names above the numbers could be a row of data" (
+  stacks: [Stack; 3],
+  decimal_comma: Bool,
+) with scenarios {
+  // The last column makes sure that there's something to list.
+  var input = stacks.map(stack => stack.top.text).join(";") + ";id\n"
+  names = dataset.parse(input).columns.map(column => column.name)
+  for row in 1..=6 {
+    input.add(stacks.map(stack => stack.cell(row)).join(";") + ";x\n")
+  }
+
+  var options = "--list --missing -999", readings = List<Reading>()
+  if decimal_comma { options.add(" --decimal-comma") }
+  for at, stack in stacks {
+    if stack.is_skipped {
+      options.add(" --skip '{names[at]}'")
+    } else if stack.below is :number {
+      readings.push(if decimal_comma { stack.top.with_commas } else { stack.top.with_points })
+    }
+  }
+
+  could_be_data = readings.has(:number) and not readings.has(:word)
+  with_tool(() => {
+    result = run_command(options, input: input)
+    expect result.exit_code == 0
+    expect result.stdout.lines().size == 1 + stacks.count(stack => not stack.is_skipped)
+    expect result.stderr.count(names_warning) == if could_be_data { 1 } else { 0 }
+  })
+}
