@@ -13,8 +13,6 @@ SPEC.md doesn't settle these. Each has the answer that the program gives today.
   is to refuse them, which would also refuse long ids.
 - **Is `--groups N` a least or an exact number?** A least: it takes a cut with more, even if a lower
   one has just N.
-- **Is a first row of numbers a header?** Yes, since years can name columns. A table with no header
-  thus loses its first row to the names. The alternative is a warning.
 
 ## Rules that must always hold
 1. Each of my columns appears exactly once.
@@ -38,6 +36,9 @@ SPEC.md doesn't settle these. Each has the answer that the program gives today.
 - A column that mixes numbers with other text, infinities included, is refused, with the line.
 - With `--decimal-comma`, a cell that has a point isn't a number. `--missing` takes either mark, but
   a point before just three digits may separate thousands, so that matches only as it's spelled.
+- A first row of numbers still gives the names, since years can name columns. It gets one warning if
+  its cells above the unskipped columns that have numbers are all numbers or gaps, and at least one
+  is a number. They're read as the other rows are, so `--missing` and `--decimal-comma` apply.
 - A blank name becomes "column 3", and a repeated one "x (column 3)". If the header has that name
   too, " (column 3)" is added until it's unique. `--skip` takes those names. Names count as repeated
   if they differ only in the kind or amount of space, in unseen characters or in an accent's encoding.

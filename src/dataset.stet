@@ -8,8 +8,11 @@ pub type Number = F64 where it.is_finite()
 // One column, with a value or a gap for each row.
 pub data Column { name: Text, values: List<Number?> }
 
-pub type Dataset { pub readonly columns: List<Column>, pub readonly row_count: Size }
-  where columns.size > 0, every column in columns { column.values.size == row_count }
+pub type Dataset {
+  pub readonly columns: List<Column>,
+  pub readonly row_count: Size,
+  pub readonly names_could_be_data: Bool,  // The table may have had no header.
+} where columns.size > 0, every column in columns { column.values.size == row_count }
 
 pub data Dialect {
   skip: List<Text> = [],     // The names of the columns to leave out.
@@ -128,6 +131,19 @@ fn Draft.finish(take self) -> Column {
 
 pub fn Column.has_numbers(self) -> Bool { @values.any(value => value is not none) }
 
+// Whether the header has numbers, and nothing else but gaps, above the columns that have numbers.
+fn could_be_data(header: [Text], drafts: [Draft], dialect: Dialect) -> Bool {
+  cells = drafts.filter_map(draft => {
+    if draft.column.has_numbers() {
+      dialect.parse_cell(unicode.trim(header[draft.position]))
+    } else {
+      none
+    }
+  })
+
+  cells.any(cell => cell is :number(_)) and not cells.any(cell => cell is :other)
+}
+
 // The first row names the columns.
 pub fn parse(text: Str, dialect: Dialect = Dialect {}) -> Dataset {
   mark = separator.guess(text)
@@ -141,7 +157,8 @@ pub fn parse(text: Str, dialect: Dialect = Dialect {}) -> Dataset {
 fn parse_strictly(text: Str, mark: csv.Separator, dialect: Dialect) -> Dataset {
   var reader = csv.reader(text, mark)
   if not next_row(edit reader) { fail Problem.no_columns }
-  names = column_names(reader.row)
+  header = reader.row
+  names = column_names(header)
   for name in dialect.skip {
     if not names.has(name) { fail Problem.no_such_column(name) }
   }
@@ -162,9 +179,10 @@ fn parse_strictly(text: Str, mark: csv.Separator, dialect: Dialect) -> Dataset {
     row_count += 1
   }
 
+  names_could_be_data = could_be_data(header, drafts, dialect)
   var columns = List<Column>()
   for draft in take drafts { columns.push(draft.finish()) }
-  Dataset { columns, row_count }
+  Dataset { columns, row_count, names_could_be_data }
 }
 
 // The reader passes over empty lines, but not those that have only spaces.

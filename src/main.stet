@@ -185,6 +185,10 @@ fn run(options: Options) {
   measurements = parse_table(bytes, options.dialect())
   refuse_to_overwrite_source(bytes, output, options.force)
   if not options.force { refuse_to_replace_data(output) }
+  if measurements.names_could_be_data {
+    say("the first row has numbers, but was taken as names (see --no-header)")
+  }
+
   found = analysis.analyze(measurements, options.recipe()) catch few {
     fail bad_table("no cut of the tree gives more than {few.most.with_noun("group", "groups")}")
   }

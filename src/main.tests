@@ -342,3 +342,15 @@ test "there's one warning just if the names above the numbers could be a row of 
     expect result.stderr.count(names_warning) == if could_be_data { 1 } else { 0 }
   })
 }
+
+test "numbers as names change neither the result nor the exit code" with scenarios {
+  with_tool(() => {
+    years = weather.replace("height,rain,depth,wet", "2020,2021,2022,2023")
+    expect run_command("--list", input: years)
+      == CommandResult { stdout: "1\t2022\n1\t2020\n2\t2023\n2\t2021\n", stderr: names_warning }
+
+    // The lost row may be why there are too few groups.
+    failed = run_command("--groups 3", input: years)
+    expect failed.exit_code == 1 and failed.stderr.starts_with(names_warning)
+  })
+}
