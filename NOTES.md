@@ -26,19 +26,23 @@ SPEC.md doesn't settle these. Each has the answer that the program gives today.
    my table arrives.
 8. Even with `--force`, `-o` never overwrites my table's own file, or one that's found to have its
    first or last line.
+9. With `--no-header`, I get just the result that I'd get by putting the names "column 1", "column 2"
+   and so on above my table, split at the same separator.
 
 ## Other rules
 - A gap is an empty cell, or NA, N/A, #N/A, NaN, null, None, ?, - or a point, in either case.
   `--missing` adds to these, and a number that it names matches by value.
 - Spaces around a cell, and blank lines, are ignored. A row of the wrong width is refused, and so is
   a quote inside an unquoted cell, or a line that ends in a lone CR.
-- If several separators fit the first 20 rows, the one that leaves the most numbers is taken.
+- If several separators fit the first 20 rows, the one that leaves the most numbers is taken. With
+  both `--no-header` and `--decimal-comma`, a cell that has a tab doesn't count as a number for that.
 - A column that mixes numbers with other text, infinities included, is refused, with the line.
 - With `--decimal-comma`, a cell that has a point isn't a number. `--missing` takes either mark, but
   a point before just three digits may separate thousands, so that matches only as it's spelled.
 - A first row of numbers still gives the names, since years can name columns. It gets one warning if
   its cells above the unskipped columns that have numbers are all numbers or gaps, and at least one
   is a number. They're read as the other rows are, so `--missing` and `--decimal-comma` apply.
+- With `--no-header`, the first row sets the width, and messages give the file's own line numbers.
 - A blank name becomes "column 3", and a repeated one "x (column 3)". If the header has that name
   too, " (column 3)" is added until it's unique. `--skip` takes those names. Names count as repeated
   if they differ only in the kind or amount of space, in unseen characters or in an accent's encoding.

@@ -10,10 +10,14 @@ and hovering over a cell in a browser shows its score and how many rows that cam
     tmp/corrmap examples/fields.csv --title "Sixty wheat fields" -o tmp/fields.svg
     tmp/corrmap examples/fields.csv --skip plot_ha --method spearman --cut 0.5 --list
 
-The table is UTF-8, with a header row, separated by commas, tabs, semicolons or bars. With no file
-it's read from standard input, and with no `-o` the result is printed. `--help` lists every option.
-The exit code is 1 for a table that can't be used, 2 for a wrong option, an unreadable file or a
-refused `-o`, and 3 if the result can't be written. (The example's numbers are made up.)
+The table is UTF-8, separated by commas, tabs, semicolons or bars. Its first row gives the names,
+with a warning if they could be data. With `--no-header` that row is data, and the columns are
+"column 1", "column 2" and so on, for `--skip` too.
+
+With no file the table is read from standard input, and with no `-o` the result is printed. `--help`
+lists every option. The exit code is 1 for a table that can't be used, 2 for a wrong option, an
+unreadable file or a refused `-o`, and 3 if the result can't be written. (The example's numbers are
+made up.)
 
 `-o` follows links, and replaces an ordinary file only if it's empty or begins with `<svg `, as an
 earlier picture does. Any other, such as an earlier list or a file that can't be read, takes
@@ -63,6 +67,8 @@ Checked on every run, with a crash if it's false:
 
 Only tested:
 - The choice of the separator, which is a guess if several fit.
+- That `--no-header` gives what a header of "column 1", "column 2" and so on would, and when a first
+  row gets its warning.
 - Against plain versions: reading the table and refusing a value that can't be read, the formula for
   r, which clusters are joined and how high, the best flips, the automatic cut, that `--groups`
   takes the highest cut and fails only if there's none, and the list.

@@ -18,13 +18,14 @@ pub data Dialect {
   skip: List<Text> = [],     // The names of the columns to leave out.
   missing: List<Text> = [],  // More spellings of a gap, such as -999.
   decimal_comma: Bool = false,
+  has_header: Bool = true,
 }
 
 pub type Problem =
   | malformed(csv.ParseError)
   | no_columns
   | no_such_column(name: Text)
-  | wrong_width(line: Int, found: Int, expected: Int)
+  | wrong_width(line: Int, found: Int, expected: Int, has_header: Bool)
   | not_a_number(line: Int, column: Text, cell: Text)
 
 pub fn Problem.message(self) -> Text {
@@ -32,8 +33,10 @@ pub fn Problem.message(self) -> Text {
     :malformed(error) => "line {error.line}: {error.kind.message()}"
     :no_columns => "the table has no columns to compare"
     :no_such_column(name) => "there's no column \"{name}\" to skip"
-    :wrong_width(line, found, expected) =>
-      "line {line} has {found.with_noun("cell", "cells")}, but the header has {expected}"
+    :wrong_width(line, found, expected, has_header) => {
+      first = if has_header { "the header" } else { "the first row" }
+      "line {line} has {found.with_noun("cell", "cells")}, but {first} has {expected}"
+    }
     :not_a_number(line, column, cell) =>
       "line {line}: \"{cell}\" in column \"{column}\" isn't a number (see --missing and --skip)"
   }
@@ -144,9 +147,11 @@ fn could_be_data(header: [Text], drafts: [Draft], dialect: Dialect) -> Bool {
   cells.any(cell => cell is :number(_)) and not cells.any(cell => cell is :other)
 }
 
-// The first row names the columns.
+// The first row names the columns, unless the dialect has no header.
 pub fn parse(text: Str, dialect: Dialect = Dialect {}) -> Dataset {
-  mark = separator.guess(text)
+  // With no header to tell them apart, "1,5" beside a tab and a gap would pass for 1 and a
+  // padded 5.
+  mark = separator.guess(text, can_tabs_pad: dialect.has_header or not dialect.decimal_comma)
 
   // Trimming copies the whole table, and few tables need it.
   parse_strictly(text, mark, dialect) catch :malformed(_) {
@@ -157,7 +162,9 @@ pub fn parse(text: Str, dialect: Dialect = Dialect {}) -> Dataset {
 fn parse_strictly(text: Str, mark: csv.Separator, dialect: Dialect) -> Dataset {
   var reader = csv.reader(text, mark)
   if not next_row(edit reader) { fail Problem.no_columns }
-  header = reader.row
+
+  // Blank names become "column 1", "column 2" and so on.
+  header: List<Text> = if dialect.has_header { reader.row } else { reader.row.map(_ => "") }
   names = column_names(header)
   for name in dialect.skip {
     if not names.has(name) { fail Problem.no_such_column(name) }
@@ -170,13 +177,15 @@ fn parse_strictly(text: Str, mark: csv.Separator, dialect: Dialect) -> Dataset {
   }
 
   if drafts.is_empty() { fail Problem.no_columns }
-  while next_row(edit reader) {
+  var has_row = not dialect.has_header or next_row(edit reader)
+  while has_row {
     if reader.row.size != names.size {
-      fail Problem.wrong_width(reader.line, reader.row.size, names.size)
+      fail Problem.wrong_width(reader.line, reader.row.size, names.size, dialect.has_header)
     }
 
     for edit draft in drafts { draft.add(reader.row, reader.line, dialect) }
     row_count += 1
+    has_row = next_row(edit reader)
   }
 
   names_could_be_data = could_be_data(header, drafts, dialect)

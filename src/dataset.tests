@@ -221,6 +221,10 @@ test "a table is read as it was written, whatever other separators its cells hol
     text = rows.map(row => export_row(row, separator) + ending).join("")
     expect parse(text, Dialect { decimal_comma }).columns
       == List.filled_by(3, at => Column { name: header[at], values: expected[at] })
+
+    bare = rows[1..].map(row => export_row(row, separator) + ending).join("")
+    expect parse(bare, Dialect { decimal_comma, has_header: false }).columns
+      == List.filled_by(3, at => Column { name: "column {at + 1}", values: expected[at] })
   }
 }
 
@@ -241,6 +245,58 @@ test "quotes and spaces around the cells change nothing" (dress: [[Dress; 3]; 3]
   }
 
   expect parse(text).columns == parse(plain).columns
+}
+
+test "with no header, messages give the file's own lines" {
+  dialect = Dialect { has_header: false }
+  expect refusal("\n \n", dialect) == "the table has no columns to compare"
+  expect refusal("\n1,2\n3\n", dialect) == "line 3 has 1 cell, but the first row has 2"
+  expect refusal("1,2\n3,\"4\n", dialect) == "line 2: a quote isn't closed"
+  expect parse("\n \nx,2\n3,4\n", dialect) fails :not_a_number(3, "column 1", "x")
+}
+
+test "with no header, a decimal comma beside gaps isn't taken for the separator" {
+  row = each("1,5;", ";1,5", ";1,5;", "ann;1,5;;;").replace(";", each(";", "\t", "|"))
+  columns = parse("{row}\n{row}\n", Dialect { decimal_comma: true, has_header: false }).columns
+  expect columns.filter(column => column.has_numbers()).map(column => column.values) == [[1.5, 1.5]]
+}
+
+test "a tab after each comma is only padding" {
+  expect names("a,\tb\n1,\t2\n", Dialect { decimal_comma: each(false, true) }) == ["a", "b"]
+  expect first_values("1.5,\t2\n", Dialect { has_header: false }) == [1.5]
+}
+
+// What's read from a table, or why it's refused, with `lines_added` taken off the line's number.
+fn outcome(text: Str, dialect: Dialect, lines_added: Int) -> (Dataset?, Text) {
+  found = parse(text, dialect) catch problem {
+    :not_a_number(line, column, cell) = problem else return (none, problem.message())
+    return (none, Problem.not_a_number(line - lines_added, column, cell).message())
+  }
+
+  (found, "")
+}
+
+test "with no header, a table is read as if its columns' numbers stood above it" (
+  first: [Entry; 3],
+  others: List<[Entry; 3]>,
+  is_skipped: [Bool; 3],
+  separator: Mark,
+  has_space: Bool,
+  decimal_comma: Bool,
+) {
+  header: List<Text> = ["column 1", "column 2", "column 3"]
+  between = if has_space { "{separator.text} " } else { "{separator.text}" }
+  var rows = ""
+  for row in [first] + others {
+    rows.add(row.map(entry => entry.text()).join(between) + "\n")
+  }
+
+  skip = [0, 1, 2].filter(at => is_skipped[at]).map(at => header[at])
+  dialect = Dialect { skip, missing: ["0"], decimal_comma }
+  expected = outcome("{header.join(separator.text)}\n{rows}", dialect, 1)
+  for start in ["", "\u{feff}"] {
+    expect outcome(start + rows, Dialect { ..dialect, has_header: false }, 0) == expected
+  }
 }
 
 test "no text makes the reader panic or hang" (text: Text) {

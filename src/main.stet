@@ -38,7 +38,7 @@ type GroupCount = Int where it >= 1
 
 // Draws a table's correlations as an SVG heat map, with related columns in blocks beside a tree.
 data Options {
-  file: cli.FileOrDash?,  // a CSV or TSV table with a header row (default: standard input)
+  file: cli.FileOrDash?,  // a CSV or TSV table (default: standard input)
   out: cli.File?,  // where to save the result (default: standard output)
   force: Bool,  // let --out replace a file that isn't an earlier picture
   list: Bool,  // list the columns and their groups in place of the picture
@@ -48,6 +48,7 @@ data Options {
   min_rows: MinRows = 5,  // a pair that shares fewer rows is unknown
   groups: GroupCount?,  // cut the tree where it has N groups
   cut: Correlation?,  // cut the tree at a mean correlation of R
+  no_header: Bool,  // read the first row as data, and name the columns "column 1" and so on
   skip: List<Text>,  // leave out this column
   missing: List<Text>,  // read this text as a gap, as in --missing -999
   decimal_comma: Bool,  // read 1,5 as one and a half
@@ -65,7 +66,12 @@ Options is cli.Cli {
 }
 
 fn Options.dialect(self) -> Dialect {
-  Dialect { skip: @skip, missing: @missing, decimal_comma: @decimal_comma }
+  Dialect {
+    skip: @skip,
+    missing: @missing,
+    decimal_comma: @decimal_comma,
+    has_header: not @no_header,
+  }
 }
 
 fn Options.recipe(self) -> Recipe {

@@ -354,3 +354,18 @@ test "numbers as names change neither the result nor the exit code" with scenari
     expect failed.exit_code == 1 and failed.stderr.starts_with(names_warning)
   })
 }
+
+test "--no-header reads the first row as data" with scenarios {
+  with_tool(() => {
+    expect run_command("--list --no-header", input: "1,2\n2,4\n3,6\n4,8\n5,10\n")
+      == CommandResult { stdout: "1\tcolumn 1\n1\tcolumn 2\n" }
+    expect run_command("--list --no-header", input: without_ids)
+      == refusal(1, `line 1: "a" in column "column 1" isn't a number (see --missing and --skip)`)
+
+    rows = weather.lines()[1..].join("\n")
+    options = each("", "--list", "--skip 'column 2' --missing 1")
+    named = run_command(options, input: "column 1,column 2,column 3,column 4\n{rows}")
+    expect named.exit_code == 0
+    expect run_command("{options} --no-header", input: rows) == named
+  })
+}

@@ -39,14 +39,15 @@ fn are_split_evenly(rows: [List<Text>]) -> Bool {
   rows is [header, ..] and header.size > 1 and rows.all(row => row.size == header.size)
 }
 
-fn looks_like_number(cell: Str) -> Bool {
+fn looks_like_number(cell: Str, can_tabs_pad: Bool) -> Bool {
+  if not can_tabs_pad and cell.has('\t') { return false }
   unicode.trim(cell).replace(",", ".").to_float() is not none
 }
 
 // Several separators may split a table evenly, as with "height, cm;weight, kg" above "1,5;2,5". A
 // wrong one runs numbers together or cuts them short, so this takes the one that leaves the most
 // numbers, and then the longest.
-pub fn guess(text: Str) -> Separator {
+pub fn guess(text: Str, can_tabs_pad: Bool) -> Separator {
   sample = first_lines(text)
   var candidates = choices.filter(choice => are_split_evenly(first_rows(sample, choice)))
 
@@ -54,7 +55,7 @@ pub fn guess(text: Str) -> Separator {
   candidates.push(csv.guess_separator(sample))
   best = candidates.min_by(candidate => {
     rows = first_rows(sample, candidate)
-    numbers = rows.flat_map(row => row.filter(cell => looks_like_number(cell)))
+    numbers = rows.flat_map(row => row.filter(cell => looks_like_number(cell, can_tabs_pad)))
     (-numbers.size, -numbers.sum(number => number.size))
   })
 
