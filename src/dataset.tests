@@ -43,6 +43,13 @@ test "nor is a comma in the names and in a column of text" {
   expect names("who;a, y;b, y\nLee, J;0;0\n") == ["who", "a, y", "b, y"]
 }
 
+test "the separator is judged on the first 20 rows, and no more" {
+  // Commas fit every row, so only the row that has a number can show that semicolons are meant.
+  telling_row = each(2..=21)
+  text = "name, town;len\n" + "Lee, York;NA\n".repeat(telling_row - 2) + "Kim, Hull;1\n"
+  expect names(text) == if telling_row <= 20 { ["name, town", "len"] } else { ["name", "town;len"] }
+}
+
 test "blank and repeated names are told apart" {
   expect names(",x,\"y, z\", x\n") == ["column 1", "x (column 2)", "y, z", "x (column 4)"]
 }

@@ -97,6 +97,14 @@ test "five shared rows are enough by default, and four aren't" with scenarios {
   })
 }
 
+test "a table is read though its first two rows also split at a comma" with scenarios {
+  input = "name, town;len;wt\nLee, York;NA;NA\nKim;1;2\nAda;2;4\nBo;3;6\nCy;4;8\nDi;5;9\n"
+  with_tool(() => {
+    expect run_command("--list --skip 'name, town'", input: input)
+      == CommandResult { stdout: "1\tlen\n1\twt\n" }
+  })
+}
+
 test "each failure has its message and exit code" with scenarios {
   with_tool(() => {
     expect run_command("") == refusal(1, "the table has no columns to compare")
