@@ -1,18 +1,7 @@
 # Notes
 
 ## Open questions
-SPEC.md doesn't settle these. Each has the answer that the program gives today.
-- **Do opposites tell the same story?** Yes: columns are clustered by the strength of their
-  correlation, whatever its sign. `--signed` keeps opposites apart.
-- **How many shared rows are too few?** Fewer than 5, or than `--min-rows`. Chance alone gives
-  strong scores on so few rows, so a sparse table deserves a higher number.
-- **Does a column of text, such as an id, count as a column?** Yes, since "each column appears
-  exactly once". All of its pairs are unknown, and only `--skip` leaves it out.
-- **Are 16 digits enough?** Values that differ only after about the 16th are read as equal. Times in
-  nanoseconds that span under a few microseconds thus score too low, or "never vary". The alternative
-  is to refuse them, which would also refuse long ids.
-- **Is `--groups N` a least or an exact number?** A least: it takes a cut with more, even if a lower
-  one has just N.
+None.
 
 ## Rules that must always hold
 1. Each of my columns appears exactly once.
@@ -30,12 +19,18 @@ SPEC.md doesn't settle these. Each has the answer that the program gives today.
    and so on above my table, split at the same separator.
 
 ## Other rules
+- Opposites go together: columns are clustered by the strength of their correlation, whatever its
+  sign, unless `--signed` is given.
+- A pair has too few shared rows if it has under 5, or under `--min-rows`.
+- A column of text, such as an id, stays, and all of its pairs are unknown. Only `--skip` leaves it
+  out.
 - A gap is an empty cell, or NA, N/A, #N/A, NaN, null, None, ?, - or a point, in either case.
   `--missing` adds to these, and a number that it names matches by value.
 - Spaces around a cell, and blank lines, are ignored. A row of the wrong width is refused, and so is
   a quote inside an unquoted cell, or a line that ends in a lone CR.
 - If several separators fit the first 20 rows, the one that leaves the most numbers is taken. With
   both `--no-header` and `--decimal-comma`, a cell that has a tab doesn't count as a number for that.
+  If those rows have no numbers, it's the first that fits of comma, semicolon, tab and bar.
 - A column that mixes numbers with other text, infinities included, is refused, with the line.
 - With `--decimal-comma`, a cell that has a point isn't a number. `--missing` takes either mark, but
   a point before just three digits may separate thousands, so that matches only as it's spelled.
@@ -54,9 +49,9 @@ SPEC.md doesn't settle these. Each has the answer that the program gives today.
 - Tied forks, one inside the other, share a bar, and look like one fork with three or more arms.
 - A group has two or more columns. A column that's alone has no outline or number, doesn't count
   toward `--groups`, and is listed with "-".
-- `--groups N` takes the highest cut with at least N groups, which is more than N only if forks are
-  tied, or if groups have no known pair between them. If there's no such cut, it fails and says how
-  many there can be.
+- `--groups N` is a least. It takes the highest cut with N or more groups, even if a lower one has
+  just N. That's more than N only if forks are tied, or if groups have no known pair between them.
+  If there's no such cut, it fails and says how many there can be.
 - `--cut R` keeps a fork at exactly R. Any other cut is drawn halfway between the forks around it.
 - In the automatic cut, a column that's alone has a silhouette of 0. One with no other cluster to be
   compared with has a quarter of its mean correlation with its own, so one tight group stays whole.

@@ -14,6 +14,10 @@ The table is UTF-8, separated by commas, tabs, semicolons or bars. Its first row
 with a warning if they could be data. With `--no-header` that row is data, and the columns are
 "column 1", "column 2" and so on, for `--skip` too.
 
+Numbers are read to about 16 digits, so values that differ only after that count as equal. Times in
+nanoseconds that span under a few microseconds thus score too low, or "never vary". Subtract the
+first time from each before you give them.
+
 With no file the table is read from standard input, and with no `-o` the result is printed. `--help`
 lists every option. The exit code is 1 for a table that can't be used, 2 for a wrong option, an
 unreadable file or a refused `-o`, and 3 if the result can't be written. (The example's numbers are

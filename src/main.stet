@@ -46,7 +46,7 @@ data Options {
   method: Method = :pearson,  // how to score a pair
   signed: Bool,  // keep columns that move in opposite directions apart
   min_rows: MinRows = 5,  // a pair that shares fewer rows is unknown
-  groups: GroupCount?,  // cut the tree where it has N groups
+  groups: GroupCount?,  // cut the tree where it has at least N groups
   cut: Correlation?,  // cut the tree at a mean correlation of R
   no_header: Bool,  // read the first row as data, and name the columns "column 1" and so on
   skip: List<Text>,  // leave out this column

@@ -82,3 +82,4 @@ done
 
 expect_exit 0 "$PROGRAM" --help
 expect_text out usage
+expect_text out 'at least N groups'
