@@ -207,6 +207,9 @@ test "-o replaces a file just if it's empty or begins as a picture does, or with
   is_forced: Bool,
 ) with scenarios {
   had = concat([opening.text, rest])
+  lines = (had.strip_prefix("\u{feff}") else had).split('\n').list()
+  shares_line =
+    lines.any(line => line.trim() == "height,rain,depth,wet" or line.trim() == "6,3,-6,2")
   force = if is_forced { "--force" } else { "" }
   name = if is_linked { "link" } else { "out" }
   options = "{if is_piped { "-" } else { "in" }} {if is_list { "--list" } else { "" }}"
@@ -214,13 +217,26 @@ test "-o replaces a file just if it's empty or begins as a picture does, or with
     write_file("out", had)
     file_details.make_symlink("out", "link")
     result = run_command("{options} -o {name} {force}", input: weather)
-    if is_forced or had.is_empty() or had.starts_with("<svg ") {
+    if shares_line {
+      expect result == refusal(2, "--out would overwrite the table")
+      expect scenarios.read_file_bytes("out") == had
+    } else if is_forced or had.is_empty() or had.starts_with("<svg ") {
       expect result == CommandResult {}
       expect read_file("out") == run_command(options, input: weather).stdout
     } else {
       expect result == not_a_picture(name)
       expect scenarios.read_file_bytes("out") == had
     }
+  })
+}
+
+test "a line of the table protects a file first, however that begins" with scenarios {
+  with_tool(() => {
+    had = "{each("<svg", "<svg ")}\n6,3,-6,2"
+    write_file("out", had)
+    expect run_command("in -o out {each("", "--force")}")
+      == refusal(2, "--out would overwrite the table")
+    expect read_file("out") == had
   })
 }
 
