@@ -4,7 +4,7 @@
 None.
 
 ## Rules that must always hold
-1. Each of my columns appears exactly once.
+1. Each of my columns appears exactly once in the picture and in the list.
 2. Rows and columns have the same order, and a cell shows the score of the two that meet there.
 3. A score comes from just the rows that its pair has in common. A pair with too few of them, or
    with no variation in them, is marked unknown, and no other pair is.
@@ -16,7 +16,13 @@ None.
 8. Even with `--force`, `-o` never overwrites my table's own file, or one that's found to have its
    first or last line.
 9. With `--no-header`, I get just the result that I'd get by putting the names "column 1", "column 2"
-   and so on above my table, split at the same separator.
+   and so on above my table, split at the same separator. But the thinned table gets no names.
+10. No column is dropped without a stand-in that's kept, is its twin, and has at least nine tenths
+    as many values.
+11. No two kept columns are twins.
+12. The thinned table loses no row and changes no value, and lacks just the columns that the list
+    and the picture show as dropped.
+13. `--thin` changes no score, order or group.
 
 ## Other rules
 - Opposites go together: columns are clustered by the strength of their correlation, whatever its
@@ -62,3 +68,20 @@ None.
 - An empty file is replaced even if it can't be read. If a disk error stops the search for the
   table's lines, `--force` saves nothing, and the exit code is 3.
 - `-o /dev/stdout` is a link like any other, so after `>> FILE` it's FILE that's judged.
+- Two columns are twins if their score is known and its strength is at least `--thin`'s R (the score
+  itself, with `--signed`), and they share at least half as many rows as the emptier one has values.
+  R is rounded to millionths, as the scores are, and the heading gives it so.
+- `--thin` looks at the undecided columns with at least nine tenths as many values as the fullest
+  undecided one. It keeps the one with the most undecided twins, then the most values, then the
+  earliest, and drops those twins. It repeats that until none is undecided.
+- A stand-in is the column that dropped it, even if another kept column is a closer twin.
+- In the list, a stand-in is named as on its own line, and shared rows have no thousands separator.
+- The heading's "kept, of how many" doesn't count skipped columns.
+- The thinned table has my rows, order and separator, with skipped columns, no blank lines, and a
+  line feed after each row. A cell is quoted just if it has the separator, a quote, a CR or an LF,
+  or is empty and alone in its row.
+- The thinned table's cells are trimmed as they are for scoring: of any kind of space or line break
+  at either end, even inside quotes. So a line with only spaces is blank, even if they're quoted.
+- A byte-order mark at the start of my table isn't copied to the thinned one.
+- `--table` gets the warnings and refusals that a list would, even for a `--groups` that's out of
+  reach. An earlier thinned table takes `--force`, and is refused if it has my first or last line.
