@@ -1,13 +1,14 @@
-// Takes a table through each step: scores, clusters, flips and the cut.
+// Takes a table through each step: scores, clusters, flips, the cut and any thinning.
 part proofs/groups
 
 import printf
-import ./correlation { Correlation, Matrix, Method, MinRows, Pair }
+import ./correlation { Correlation, Matrix, Method, MinRows, Pair, score_text }
 import ./cutting { Run }
 import ./dataset { Dataset }
 import ./distance { Distance, Likeness }
 import ./linkage
 import ./ordering
+import ./thinning { Fate, Threshold }
 import ./tree { Tree }
 
 pub type Cut = automatic | groups(Int) | at(Correlation)
@@ -17,6 +18,7 @@ pub data Recipe {
   likeness: Likeness = :strength,
   min_rows: MinRows = 5,
   cut: Cut = :automatic,
+  thin: Threshold? = none,
 }
 
 // Everything that's shown comes from the one order of the tree's leaves.
@@ -28,6 +30,7 @@ pub type Analysis {
   pub readonly tree: Tree,
   pub readonly level: Distance,
   pub readonly runs: List<Run>,
+  pub readonly fates: List<Fate>?,  // One for each column, if the recipe thins them.
 }
   claim every column: Size {
     @tree.columns().count_of(column) == if column < @names.size { 1 } else { 0 }
@@ -78,8 +81,12 @@ pub fn analyze(dataset: Dataset, recipe: Recipe) -> Analysis {
 
   names = dataset.columns.map(column => column.name)
   runs = cutting.cut(tree, level)
-  Analysis { recipe, names, row_count: dataset.row_count, matrix, tree, level, runs }
+  fates = recipe.thin.map(threshold => thinning.thin(matrix, recipe.likeness, threshold))
+  Analysis { recipe, names, row_count: dataset.row_count, matrix, tree, level, runs, fates }
 }
+
+// Whether a column is kept or dropped, or none if no thinning was asked for.
+pub fn Analysis.fate(self, column: Size) -> Fate? { @fates.map(fates => fates[column]) }
 
 // A cluster of two or more columns. It covers the places from `start` up to `end` in the order.
 pub data Group { number: Int, start: Int, end: Int }
@@ -139,14 +146,26 @@ pub fn group_at(groups: [Group], place: Int) -> Group? {
   groups.first_where(group => group.start <= place < group.end)
 }
 
-// A line for each column, in order: its group's number, or - if it's alone, then a tab and its
-// name.
+fn Analysis.listed_name(self, column: Size) -> Text { printf.replace_control_chars(@names[column]) }
+
+// The four fields that thinning adds to a column's line.
+fn Analysis.listed_fate(self, column: Size, fate: Fate) -> Text {
+  :drop(stand_in) = fate else return "keep\t-\t-\t-"
+  pair = @matrix.pair(column, stand_in)
+  :known(r) = pair.score else panic("twins have a score")
+  "drop\t{@listed_name(stand_in)}\t{score_text(r).replace("−", "-")}\t{pair.shared_rows}"
+}
+
+// A line for each column, in order, with tabs between its fields: its group's number, or - if it's
+// alone, then its name, and then any fate.
 pub fn Analysis.listing(self) -> Text {
   groups = @groups()
   var lines = ""
   for place, column in @tree.columns() {
     label = group_at(groups, place).map(group => "{group.number}") else "-"
-    lines.add("{label}\t{printf.replace_control_chars(@names[column])}\n")
+    lines.add("{label}\t{@listed_name(column)}")
+    if @fate(column) is some(fate) { lines.add("\t{@listed_fate(column, fate)}") }
+    lines.add("\n")
   }
 
   lines

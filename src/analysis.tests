@@ -1,5 +1,6 @@
 import unicode
 import ./drawings { Sheet }
+import ./samples { Tenths }
 
 test "the list has each column in order, with the number of its group" (sheet: Sheet) {
   found = analyze(dataset.parse(sheet.csv()), sheet.recipe())
@@ -12,6 +13,44 @@ test "the list has each column in order, with the number of its group" (sheet: S
   }
 
   expect found.listing() == expected
+}
+
+test "thinning adds each column's fate to its line, and changes nothing else" (
+  sheet: Sheet,
+  tenths: Tenths,
+) {
+  table = dataset.parse(sheet.csv())
+  whole = analyze(table, sheet.recipe())
+  found = analyze(table, Recipe { ..sheet.recipe(), thin: F64(tenths) / 10.0 })
+  fates = thinning.thin(whole.matrix, sheet.likeness, F64(tenths) / 10.0)
+  var expected = ""
+  for place, column in whole.tree.columns() {
+    expected.add(whole.listing().lines()[place])
+    :drop(stand_in) = fates[column] else {
+      expected.add("\tkeep\t-\t-\t-\n")
+      continue
+    }
+
+    pair = whole.matrix.pair(column, stand_in)
+    :known(r) = pair.score else panic("twins have a score")
+    score = r.to_fixed(2).replace("-0.00", "0.00")
+    expected.add("\tdrop\tc{stand_in}\t{score}\t{pair.shared_rows}\n")
+  }
+
+  expect found.listing() == expected
+}
+
+test "a listed score that rounds to zero has no sign, and its rows have no comma" {
+  csv = "a,b\n" + "0,0\n0,1\n1,0\n1,1\n".repeat(300) + "0,1\n"
+  expect analyze(dataset.parse(csv), Recipe { thin: 0.0 }).listing().lines().sorted()
+    == ["-\ta\tkeep\t-\t-\t-", "-\tb\tdrop\ta\t0.00\t1201"]
+}
+
+test "a stand-in is named as on its own line, and can't add a line or a field" {
+  found =
+    analyze(dataset.parse("\"a\n1\tb\",c\n1,2\n2,4\n3,6\n"), Recipe { min_rows: 3, thin: 1.0 })
+  name = "a\u{fffd}1\u{fffd}b"
+  expect found.listing() == "1\t{name}\tkeep\t-\t-\t-\n1\tc\tdrop\t{name}\t1.00\t3\n"
 }
 
 test "a name can't add a line or a field to the list" {

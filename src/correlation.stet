@@ -362,3 +362,9 @@ pub proof fn pair_is_symmetric(matrix: Matrix, a: Size, b: Size) {
 
   claim identical(matrix.pair(a, b), matrix.pair(b, a))
 }
+
+// Writes a score with two decimals, and no sign on one that rounds to zero.
+pub fn score_text(r: Correlation) -> Text {
+  digits = r.abs().to_fixed(2)
+  if r < 0.0 and digits != "0.00" { "−{digits}" } else { digits }
+}

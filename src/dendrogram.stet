@@ -2,9 +2,9 @@
 import markup
 import ./analysis { Analysis, Group, group_at }
 import ./branches { Arm, Bracket, steps_per_leaf }
+import ./correlation { score_text }
 import ./distance { Distance, Height, Likeness, unknown_height }
 import ./frame { Frame }
-import ./heat_map { score_text }
 import ./palette
 
 const gap = 6  // Between the leaves and the matrix.

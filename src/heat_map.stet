@@ -1,7 +1,7 @@
 // Draws the matrix, with its groups outlined and the columns' names along two of its sides.
 import markup
 import ./analysis { Analysis, Group, group_at }
-import ./correlation { Correlation, Pair }
+import ./correlation { Pair, score_text }
 import ./frame { Frame }
 import ./palette
 
@@ -10,12 +10,6 @@ pub const hatching: Html = """
   <pattern id="unknown" width="4" height="4" patternUnits="userSpaceOnUse" patternTransform="rotate(45)">
   <rect width="4" height="4" fill="#e2e2e2"/><rect width="1.2" height="4" fill="#969696"/></pattern>
   """
-
-// Writes a score with two decimals, and no sign on one that rounds to zero.
-pub fn score_text(r: Correlation) -> Text {
-  digits = r.abs().to_fixed(2)
-  if r < 0.0 and digits != "0.00" { "−{digits}" } else { digits }
-}
 
 fn describe(pair: Pair) -> Text {
   rows = pair.shared_rows.with_noun("shared row", "shared rows")

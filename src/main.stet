@@ -7,6 +7,7 @@ import ./correlation { Correlation, Method, MinRows }
 import ./dataset { Dialect }
 import ./distance { Likeness }
 import ./picture
+import ./thinning { Threshold }
 
 // The result is all that's ever written, and only to a path that was checked against the table.
 claim never uses files except [files.read, io.save_or_print]
@@ -48,6 +49,7 @@ data Options {
   min_rows: MinRows = 5,  // a pair that shares fewer rows is unknown
   groups: GroupCount?,  // cut the tree where it has at least N groups
   cut: Correlation?,  // cut the tree at a mean correlation of R
+  thin: Threshold?,  // drop each column that has a strength of R or more with one that's kept
   no_header: Bool,  // read the first row as data, and name the columns "column 1" and so on
   skip: List<Text>,  // leave out this column
   missing: List<Text>,  // read this text as a gap, as in --missing -999
@@ -62,6 +64,7 @@ Options is cli.Cli {
   method as "--method",
   groups as "--groups N",
   cut as "--cut R",
+  thin as "--thin R",
   skip as "--skip NAME"
 }
 
@@ -82,7 +85,7 @@ fn Options.recipe(self) -> Recipe {
   }
 
   likeness: Likeness = if @signed { :signed } else { :strength }
-  Recipe { method: @method, likeness, min_rows: @min_rows, cut }
+  Recipe { method: @method, likeness, min_rows: @min_rows, cut, thin: @thin }
 }
 
 type Failure { exit_code: u8, message: Text }

@@ -118,6 +118,12 @@ test "each failure has its message and exit code" with scenarios {
       "--cut 1.5",
       "--cut -0.5",
       "--cut 0.5 --groups 2",
+      "--thin",
+      "--thin 1.01",
+      "--thin -0.1",
+      "--thin -0.1 --signed",
+      "--thin nan",
+      "--thin high",
     ] {
       expect run_command("in {options}").exit_code == 2
     }
@@ -391,5 +397,47 @@ test "--no-header reads the first row as data" with scenarios {
     named = run_command(options, input: "column 1,column 2,column 3,column 4\n{rows}")
     expect named.exit_code == 0
     expect run_command("{options} --no-header", input: rows) == named
+  })
+}
+
+// The list that --thin gives for a table, with spaces in place of its tabs.
+fn thinned_list(options: Str, input: Str) -> List<Text> {
+  result = run_command("--list {options}", input: input)
+  expect result.exit_code == 0 and result.stdout.ends_with("\n") and not result.stdout.has(' ')
+  result.stdout.lines().map(line => line.replace("\t", " "))
+}
+
+const chain = "a,b,c,d\n2,1,6,3\n1,2,4,6\n4,3,5,1\n3,4,2,5\n6,5,3,2\n5,6,1,4\n"
+
+test "--thin lists each column's fate, and keeps opposites with --signed" with scenarios {
+  with_tool(() => {
+    expect thinned_list("--thin 0.8", chain)
+      == ["1 c drop b -0.89 6", "1 b keep - - -", "1 a drop b 0.83 6", "- d keep - - -"]
+    expect thinned_list("--thin 0.8 --signed", chain)
+      == ["1 a keep - - -", "1 b drop a 0.83 6", "- d keep - - -", "- c keep - - -"]
+  })
+}
+
+test "twins needn't be in one group, and a column of text is kept" with scenarios {
+  with_tool(() => {
+    expect thinned_list("--thin 0.8 --cut 0.9", "id,x,y\np,1,2\nq,2,1\nr,3,4\ns,4,3\nt,5,5\n")
+      == ["- id keep - - -", "- y drop x 0.80 5", "- x keep - - -"]
+  })
+}
+
+test "a patchy column doesn't stand in for a full one" with scenarios {
+  input = "patchy,p,r,q\n1,2,2,1\n2,1,6,3\n3,4,4,2\n4,3,10,5\n5,6,8,4\n6,5,12,6\n"
+    + ",9,2,1\n,1,18,9\n,8,4,2\n,2,,8\n"
+  with_tool(() => {
+    expect thinned_list("--thin 0.8", input)
+      == ["1 r drop q 1.00 9", "1 q keep - - -", "1 patchy drop q 0.89 6", "- p keep - - -"]
+  })
+}
+
+test "columns that barely overlap are both kept" with scenarios {
+  input = "early,late\n5,\n1,\n7,\n2,\n1,2\n2,4\n3,6\n,9\n,1\n,8\n,3\n"
+  with_tool(() => {
+    expect thinned_list("--thin 0.9 --min-rows 3", input)
+      == ["1 early keep - - -", "1 late keep - - -"]
   })
 }

@@ -1,6 +1,7 @@
 // These tests read the SVG back, and check what a viewer would see.
 import colors
 import ./analysis { Recipe }
+import ./correlation
 import ./dataset
 import ./drawings { Drawing, Sheet, draw, each_wide_drawing, wide_table }
 import ./palette
@@ -225,7 +226,7 @@ test "a cell's tooltip gives its score, or why it has none" {
   expect picture.contains("<title>a × b: −0.50 from 3 shared rows</title>")
   expect picture.contains("<title>a × flat: unknown, with no variation in 3 shared rows</title>")
   expect picture.contains("<title>few × b: unknown, with only 2 shared rows</title>")
-  expect heat_map.score_text(-0.004) == "0.00"
+  expect correlation.score_text(-0.004) == "0.00"
 }
 
 test "a name can't break the picture" {
