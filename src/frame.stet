@@ -14,10 +14,12 @@ const largest_cell = 40
 const smallest_cell = 13  // Any smaller, and the names couldn't be read.
 const preferred_side = 900
 
-pub fn Frame.new(names: [Text]) -> Frame {
+pub fn Frame.new(names: [Text], may_be_bold: Bool) -> Frame {
   cell = (preferred_side / names.size).clamp(smallest_cell, largest_cell)
   font = min(cell - 2, 13)
-  name_width = names.map(name => text_width(name, font)).max() else panic("a table has columns")
+  widths =
+    names.map(name => if may_be_bold { bold_width(name, font) } else { text_width(name, font) })
+  name_width = widths.max() else panic("a table has columns")
   Frame { cell, side: cell * names.size, font, name_width }
 }
 
@@ -41,3 +43,5 @@ pub fn text_width(text: Str, font: Int) -> Int {
 
   (hundredths * font).ceil_div(100)
 }
+
+pub fn bold_width(text: Str, font: Int) -> Int { text_width(text, font) * 11 / 10 }

@@ -1,4 +1,5 @@
 // Draws the matrix, with its groups outlined and the columns' names along two of its sides.
+import colors { Color }
 import markup
 import ./analysis { Analysis, Group, group_at }
 import ./correlation { Pair, score_text }
@@ -61,6 +62,35 @@ fn outline(group: Group, frame: Frame) -> Html {
   "<rect x='{corner}' y='{corner}' width='{size}' height='{size}'/>\n"
 }
 
+// Frames these squares in yellow, which no score or group has, with a dark edge for pale cells. The
+// frames lie on the cells' borders, clear of their numbers, and let the pointer through.
+pub fn marks(id: Str, squares: [Html]) -> Html {
+  """
+    <g fill="none" pointer-events="none">
+    <g id="{id}-edges" stroke="#111" stroke-width="4">
+    {squares}</g>
+    <g id="{id}" stroke="#ffe000" stroke-width="2.4">
+    {squares}</g>
+    </g>
+
+    """
+}
+
+// Marks the cell where each dropped column's row meets its stand-in.
+pub fn stand_ins(found: Analysis, frame: Frame) -> Html {
+  fates = found.fates else return ""
+  order = found.tree.columns()
+  var squares = List<Html>()
+  for row, column in order {
+    :drop(stand_in) = fates[column] else continue
+    place = order.find(stand_in) else panic("each column is in the order")
+    (x, y, size) = (place * frame.cell, row * frame.cell, frame.cell)
+    squares.push("<rect x='{x}' y='{y}' width='{size}' height='{size}'/>\n")
+  }
+
+  marks("stand-ins", squares)
+}
+
 const band_offset = 5
 const band_width = 17
 
@@ -83,14 +113,23 @@ pub fn bands(group: Group, frame: Frame) -> Html {
     """
 }
 
+fn label(name: Str, x: Int, y: F64, color: Color, is_bold: Bool) -> Html {
+  if is_bold {
+    "<text x='{x}' y='{y}' dy='.35em' fill='{color}' font-weight='bold'>{name}</text>\n"
+  } else {
+    "<text x='{x}' y='{y}' dy='.35em' fill='{color}'>{name}</text>\n"
+  }
+}
+
 pub fn names(found: Analysis, groups: [Group], frame: Frame) -> Html {
   var rows = List<Html>(), columns = List<Html>()
   edge = frame.side + name_offset
   for place, column in found.tree.columns() {
     (name, middle) = (found.names[column], frame.middle(place))
     color = palette.of_group(group_at(groups, place)?.number)
-    rows.push("<text x='{edge}' y='{middle}' dy='.35em' fill='{color}'>{name}</text>\n")
-    columns.push("<text x='{-edge}' y='{middle}' dy='.35em' fill='{color}'>{name}</text>\n")
+    is_kept = found.fate(column) is some(:keep)
+    rows.push(label(name, edge, middle, color, is_bold: is_kept))
+    columns.push(label(name, -edge, middle, color, is_bold: is_kept))
   }
 
   """

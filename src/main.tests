@@ -441,3 +441,16 @@ test "columns that barely overlap are both kept" with scenarios {
       == ["1 early keep - - -", "1 late keep - - -"]
   })
 }
+
+test "the heading says how many columns are kept, and at what R" with scenarios {
+  with_tool(() => {
+    (options, said) = each(
+      ("0.8", "2 of 4 columns, at |r| ≥ 0.8"),
+      ("0.8 --signed", "3 of 4 columns, at r ≥ 0.8"),
+      ("0.999995 --skip d", "3 of 3 columns, at |r| ≥ 0.999995"),
+      ("1", "4 of 4 columns, at |r| ≥ 1"),
+      ("-0", "1 of 4 columns, at |r| ≥ 0"),
+    )
+    expect run_command("--thin {options}", input: chain).stdout.contains(". Kept {said}.<")
+  })
+}

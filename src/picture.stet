@@ -12,17 +12,18 @@ pub const default_title = "Correlation heat map"
 pub const opening = "<svg "
 
 pub fn svg(found: Analysis, title: Str = default_title) -> Text {
-  frame = Frame(found.names)
+  frame = Frame(found.names, may_be_bold: found.fates is not none)
   head = Heading(title, found)
   groups = found.groups()
   names_end = frame.side + heat_map.name_offset + frame.name_width
-  (left, top) = (margin + dendrogram.width, margin + heading.height)
+  (left, top) = (margin + dendrogram.width, margin + head.height())
   width = max(left + names_end, margin + head.width()) + margin
   height = top + max(names_end, frame.side + dendrogram.axis_height) + margin
   parts: List<Html> = [
     dendrogram.draw(found, groups, frame),
     heat_map.cells(found, frame),
     heat_map.outlines(groups, frame),
+    heat_map.stand_ins(found, frame),
     Html.join(groups.map(group => heat_map.bands(group, frame))),
     heat_map.names(found, groups, frame),
   ]

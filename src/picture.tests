@@ -5,6 +5,7 @@ import ./correlation
 import ./dataset
 import ./drawings { Drawing, Sheet, draw, each_wide_drawing, wide_table }
 import ./palette
+import ./samples { Tenths }
 import ./viewer { Area, Page, Shape, only, to_number }
 
 fn source(csv: Str) -> Text {
@@ -51,8 +52,8 @@ test "each cell has the shade of the two columns that are named beside it" (shee
   check_shades(sheet.draw())
 }
 
-fn lightness(shape: Shape) -> F64 {
-  color = colors.parse(shape.get("fill")) else panic("it's filled with a color")
+fn lightness(shape: Shape, paint: Str = "fill") -> F64 {
+  color = colors.parse(shape.get(paint)) else panic("it's painted with a color")
   color.to_oklab().0
 }
 
@@ -233,4 +234,101 @@ test "a name can't break the picture" {
   picture = source("</title><script>&\u{1},b\n1,2\n")
   expect not picture.contains("<script") and not picture.contains("\u{1}")
   expect picture.contains("&lt;script&gt;&amp;")
+}
+
+fn check_bold_names(drawing: Drawing) {
+  for label in drawing.row_names() + drawing.column_names() {
+    is_kept = drawing.found.fate(drawing.column_of(label)) is some(:keep)
+    expect label.get("font-weight") == if is_kept { "bold" } else { "" }
+  }
+}
+
+// Whether a frame's line keeps off an area, by lying all around it or wholly apart from it.
+fn is_clear_of(mark: Shape, area: Area) -> Bool {
+  reach = mark.number("stroke-width") / 2.0
+  mark.area().grown(-reach).holds(area) or not mark.area().grown(reach).overlaps(area)
+}
+
+fn check_marks(drawing: Drawing) {
+  page = drawing.page
+  (marks, edges) = (page.all("stand-ins", "rect"), page.all("stand-ins-edges", "rect"))
+  dropped: List<(Size, Size)> = drawing.found.tree.columns().filter_map(column => {
+    if drawing.found.fate(column) is some(:drop(stand_in)) { (column, stand_in) } else { none }
+  })
+
+  expect marks.map(mark => drawing.meeting_at(mark)) == dropped
+  expect edges.map(edge => edge.area()) == marks.map(mark => mark.area())
+
+  // The edges go over the cells and the outlines, and the marks over the edges.
+  layers = page.painted()
+    .map(shape => shape.part)
+    .filter(part => part is "cells" | "blocks" | "stand-ins-edges" | "stand-ins")
+  expect layers[layers.size - 2 * marks.size..] == (edges + marks).map(shape => shape.part)
+
+  cells = page.all("cells", "rect").map(cell => cell.area())
+  numbers = page.all("cells", "text").map(number => number.area())
+  for at, mark in marks {
+    expect cells.has(mark.area())
+
+    // Whatever the cell's shade, one of the two lines stands out from it.
+    expect lightness(mark, "stroke") > 0.85 and lightness(edges[at], "stroke") < 0.25
+    expect 2.0 <= mark.number("stroke-width") <= edges[at].number("stroke-width") - 1.5
+    for line in [mark, edges[at]] {
+      expect line.get("fill") == "none" and line.get("pointer-events") == "none"
+      expect line.number("stroke-width") < line.number("width") / 3.0
+      expect numbers.all(number => is_clear_of(line, number))
+    }
+  }
+}
+
+fn check_thinned(drawing: Drawing) {
+  check_bold_names(drawing)
+  check_marks(drawing)
+  check_names(drawing)
+  check_shades(drawing)
+  check_outlines(drawing)
+  check_bands(drawing)
+  check_visible(drawing.page)
+}
+
+test "kept names are bold, and a dropped column's row is marked at its stand-in" (
+  sheet: Sheet,
+  tenths: Tenths,
+) {
+  drawing = draw(sheet.csv(), Recipe { ..sheet.recipe(), thin: F64(tenths) / 10.0 })
+  check_thinned(drawing)
+  check_numbers(drawing)
+}
+
+test "a wide table's marks are right too" {
+  drawing = draw(wide_table(each(30, 80)), Recipe { min_rows: 3, thin: 0.8 })
+  expect drawing.page.all("stand-ins", "rect").size >= 20
+  check_thinned(drawing)
+}
+
+test "without thinning, no name is bold, and there's no mark or key to one" (sheet: Sheet) {
+  drawing = sheet.draw()
+  expect drawing.found.fates is none
+  check_bold_names(drawing)
+  check_marks(drawing)
+  expect drawing.page.all("thinning-key", "text").is_empty()
+}
+
+test "the key explains a bold name and a mark, as the picture has them" {
+  page = draw("a,b\n1,2\n2,4\n3,6\n", Recipe { min_rows: 3, thin: 0.5 }).page
+  [bold, caption] = page.all("thinning-key", "text") else panic("it has two captions")
+  expect bold.text == "bold name: a kept column" and bold.get("font-weight") == "bold"
+  expect caption.text == "where a dropped column's row meets its stand-in"
+  for layer in ["", "-edges"] {
+    (sample, mark) =
+      (only(page.all("sample{layer}", "rect")), only(page.all("stand-ins{layer}", "rect")))
+    expect ["fill", "stroke", "stroke-width"].all(name => sample.get(name) == mark.get(name))
+    expect 0.0 < caption.area().left - sample.area().right < 10.0
+    expect sample.area().top < caption.anchor().y < sample.area().bottom
+  }
+}
+
+test "the picture has room for long names in bold" {
+  words = each("W", "m", "n", "@", "Щ").repeat(60)
+  check_visible(draw("{words},b\n1,2\n2,4\n3,5\n", Recipe { thin: 0.5 }).page)
 }

@@ -19,6 +19,11 @@ pub fn Area.holds(self, inner: Area) -> Bool {
   @left <= inner.left and inner.right <= @right and @top <= inner.top and inner.bottom <= @bottom
 }
 
+// The area with this much added on each side, or taken off if it's negative.
+pub fn Area.grown(self, extra: F64) -> Area {
+  Area { left: @left - extra, top: @top - extra, right: @right + extra, bottom: @bottom + extra }
+}
+
 pub fn Area.overlaps(self, other: Area) -> Bool {
   @left < other.right and other.left < @right and @top < other.bottom and other.top < @bottom
 }
@@ -132,13 +137,14 @@ pub fn Shape.area(self) -> Area {
   }
 }
 
-const inherited =
-  Set<Text>.of(["fill", "stroke", "stroke-width", "font-size", "font-weight", "text-anchor"])
+const inherited = Set<Text>.of([
+  "fill", "stroke", "stroke-width", "font-size", "font-weight", "text-anchor", "pointer-events",
+])
 
 const not_inherited = Set<Text>.of([
   "id", "transform", "x", "y", "dy", "width", "height", "rx", "x1", "x2", "y1", "y2", "d",
   "stroke-dasharray", "offset", "stop-color", "patternUnits", "patternTransform",
-  "xmlns", "viewBox", "font-family", "shape-rendering", "pointer-events",
+  "xmlns", "viewBox", "font-family", "shape-rendering",
 ])
 
 // Makes the shape that an opening tag such as `rect x="1"` describes, inside this one.
