@@ -8,10 +8,19 @@ pub type Number = F64 where it.is_finite()
 // One column, with a value or a gap for each row.
 pub data Column { name: Text, values: List<Number?> }
 
+// Where a dataset was found in its text.
+pub type Layout {
+  pub readonly separator: csv.Separator,
+  pub readonly width: Size,            // The cells in each row, including those that were skipped.
+  pub readonly positions: List<Size>,  // Which of those cells each column came from.
+  has_padded_quotes: Bool,
+}
+
 pub type Dataset {
   pub readonly columns: List<Column>,
   pub readonly row_count: Size,
   pub readonly names_could_be_data: Bool,  // The table may have had no header.
+  pub readonly layout: Layout,
 } where columns.size > 0, every column in columns { column.values.size == row_count }
 
 pub data Dialect {
@@ -154,12 +163,12 @@ pub fn parse(text: Str, dialect: Dialect = Dialect {}) -> Dataset {
   mark = separator.guess(text, can_tabs_pad: dialect.has_header or not dialect.decimal_comma)
 
   // Trimming copies the whole table, and few tables need it.
-  parse_strictly(text, mark, dialect) catch :malformed(_) {
-    parse_strictly(separator.trim_around_quotes(text, mark), mark, dialect)
+  parse_strictly(text, mark, dialect, was_trimmed: false) catch :malformed(_) {
+    parse_strictly(separator.trim_around_quotes(text, mark), mark, dialect, was_trimmed: true)
   }
 }
 
-fn parse_strictly(text: Str, mark: csv.Separator, dialect: Dialect) -> Dataset {
+fn parse_strictly(text: Str, mark: csv.Separator, dialect: Dialect, was_trimmed: Bool) -> Dataset {
   var reader = csv.reader(text, mark)
   if not next_row(edit reader) { fail Problem.no_columns }
 
@@ -189,9 +198,23 @@ fn parse_strictly(text: Str, mark: csv.Separator, dialect: Dialect) -> Dataset {
   }
 
   names_could_be_data = could_be_data(header, drafts, dialect)
+  positions = drafts.map(draft => draft.position)
+  layout = Layout { separator: mark, width: names.size, positions, has_padded_quotes: was_trimmed }
   var columns = List<Column>()
   for draft in take drafts { columns.push(draft.finish()) }
-  Dataset { columns, row_count, names_could_be_data }
+  Dataset { columns, row_count, names_could_be_data, layout }
+}
+
+// Goes through the text that was parsed once more, with the same rows and cells, and any header.
+pub fn Layout.each_row(self, text: Str, handle: fn([Text])) {
+  trimmed: Text? = if @has_padded_quotes {
+    separator.trim_around_quotes(text, @separator)
+  } else {
+    none
+  }
+
+  var reader = csv.reader(if trimmed is some(strict) { strict } else { text }, @separator)
+  while next_row(edit reader) catch _ { panic("this text was read before") } { handle(reader.row) }
 }
 
 // The reader passes over empty lines, but not those that have only spaces.
