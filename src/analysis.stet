@@ -88,6 +88,11 @@ pub fn analyze(dataset: Dataset, recipe: Recipe) -> Analysis {
 // Whether a column is kept or dropped, or none if no thinning was asked for.
 pub fn Analysis.fate(self, column: Size) -> Fate? { @fates.map(fates => fates[column]) }
 
+// The columns that have a stand-in, in the table's order.
+pub fn Analysis.dropped(self) -> List<Size> {
+  List<Size>.filled_by(@names.size, at => at).filter(column => @fate(column) is some(:drop(_)))
+}
+
 // A cluster of two or more columns. It covers the places from `start` up to `end` in the order.
 pub data Group { number: Int, start: Int, end: Int }
 

@@ -6,6 +6,7 @@ import ./analysis { Cut, Recipe }
 import ./correlation { Correlation, Method, MinRows }
 import ./dataset { Dialect }
 import ./distance { Likeness }
+import ./excerpt
 import ./picture
 import ./thinning { Threshold }
 
@@ -43,6 +44,7 @@ data Options {
   out: cli.File?,  // where to save the result (default: standard output)
   force: Bool,  // let --out replace a file that isn't an earlier picture
   list: Bool,  // list the columns and their groups in place of the picture
+  table: Bool,  // give the table without the columns that --thin drops, in place of the picture
   title: Text = picture.default_title,  // the heading of the picture
   method: Method = :pearson,  // how to score a pair
   signed: Bool,  // keep columns that move in opposite directions apart
@@ -56,7 +58,9 @@ data Options {
   decimal_comma: Bool,  // read 1,5 as one and a half
 }
   where groups is none or cut is none, "--groups and --cut can't be used together",
-    signed or (cut else 0.0) >= 0.0, "a negative --cut needs --signed"
+    signed or (cut else 0.0) >= 0.0, "a negative --cut needs --signed",
+    not table or thin is not none, "--table needs --thin",
+    not (table and list), "--table and --list can't be used together"
 
 Options is cli.Cli {
   file as "FILE",
@@ -180,8 +184,7 @@ fn refuse_to_overwrite_source(table: [u8], output: Path?, force: Bool) {
   if is_source { fail would_overwrite() }
 }
 
-fn parse_table(bytes: [u8], dialect: Dialect) -> dataset.Dataset {
-  text = bytes.utf8() else fail bad_table("the table isn't UTF-8 text")
+fn parse_table(text: Str, dialect: Dialect) -> dataset.Dataset {
   dataset.parse(text, dialect) catch problem { fail bad_table(problem.message()) }
 }
 
@@ -191,7 +194,8 @@ fn run(options: Options) {
   input = options.file?.path()
   output = options.out?.path()
   bytes = read_input(input, output) catch io.Error(e) { fail bad_command("{e}") }
-  measurements = parse_table(bytes, options.dialect())
+  source = bytes.utf8() else fail bad_table("the table isn't UTF-8 text")
+  measurements = parse_table(source, options.dialect())
   refuse_to_overwrite_source(bytes, output, options.force)
   if not options.force { refuse_to_replace_data(output) }
   if measurements.names_could_be_data {
@@ -206,7 +210,14 @@ fn run(options: Options) {
     if found.warning(column) is some(warning) { say(warning) }
   }
 
-  text = if options.list { found.listing() } else { picture.svg(found, options.title) }
+  text = if options.table {
+    excerpt.without_columns(source, measurements.layout, found.dropped())
+  } else if options.list {
+    found.listing()
+  } else {
+    picture.svg(found, options.title)
+  }
+
   io.save_or_print(output, add => add(text)) catch e { fail lost_output("{e}") }
 }
 

@@ -1,6 +1,9 @@
 // These tests run the real main on a simulated machine.
 import file_details
 import server/scenarios { CommandResult, read_file, run_command, start_command, write_file }
+import ./drawings { Sheet }
+import ./samples { Tenths }
+import ./viewer { Page }
 
 // Depth mirrors height, and wet follows rain.
 const weather = """
@@ -452,5 +455,95 @@ test "the heading says how many columns are kept, and at what R" with scenarios 
       ("-0", "1 of 4 columns, at |r| ≥ 0"),
     )
     expect run_command("--thin {options}", input: chain).stdout.contains(". Kept {said}.<")
+  })
+}
+
+test "--table keeps skipped columns, the separator and each cell's text" with scenarios {
+  with_tool(() => {
+    write_file(
+      "t",
+      "id;\"len, cm\";len_mm;wt;y\r\n007;1,50;15; 3 ;1\r\n\"Lee; J\";2,0;20;NA;2\r\n\r\n"
+        + "\"say \"\"hi\"\"\";3,5;35;1;3\r\n010;4,0;40;4;4\r\n011;5,5;55;-999;5\r\n"
+        + "012;6,0;60;2;6\r\n013;7,25;;5;7\r\n014;8,0;80;1;8\r\n",
+    )
+    stdout = "id;len, cm;wt;y\n007;1,50;3;1\n\"Lee; J\";2,0;NA;2\n\"say \"\"hi\"\"\";3,5;1;3\n"
+      + "010;4,0;4;4\n011;5,5;-999;5\n012;6,0;2;6\n013;7,25;5;7\n014;8,0;1;8\n"
+    expect run_command("t --thin 0.9 --table --skip id --skip y --decimal-comma --missing -999")
+      == CommandResult { stdout }
+  })
+}
+
+test "--table adds no names with --no-header, and loses no empty row" with scenarios {
+  input = "1,1\n2,4\n,\n3,9\n4,16\n5,1000\n"
+  with_tool(() => {
+    expect run_command("--thin 1 --table --no-header --method spearman", input: input)
+      == CommandResult { stdout: "1\n2\n\"\"\n3\n4\n5\n" }
+  })
+}
+
+test "--table needs --thin, and can't go with --list" with scenarios {
+  with_tool(() => {
+    expect run_command("--table", input: without_ids)
+      == refusal(2, "--table needs --thin (see --help)")
+    expect run_command("in --table --list --thin 0.5")
+      == refusal(2, "--table and --list can't be used together (see --help)")
+  })
+}
+
+test "--table has a list's warnings, refusals and rules for -o" with scenarios {
+  with_tool(() => {
+    write_file("t", with_ids)
+    (options, input, exit_code) = each(
+      ("", "1,2,x\n2,4,y\n", 0),
+      ("", "a,b\n1,2\nx,4\n", 1),
+      ("in --groups 3", "", 1),
+      ("in -o in --force", "", 2),
+      ("-o in --force", weather, 2),
+      ("in -o t", "", 2),
+      ("in -o x/out", "", 3),
+    )
+    thinned = run_command("{options} --thin 0.5 --table", input: input)
+    listed = run_command("{options} --thin 0.5 --list", input: input)
+    expect thinned.exit_code == listed.exit_code == exit_code
+    expect thinned.stderr == listed.stderr and thinned.stderr != ""
+    expect exit_code == 0 or thinned.stdout == ""
+    expect read_file("in") == weather and read_file("t") == with_ids
+  })
+}
+
+test "a thinned table is saved, and replacing it takes --force" with scenarios {
+  with_tool(() => {
+    expect run_command("in --thin 0.9 --table -o out") == CommandResult {}
+    expect read_file("out") == "height,rain\n1,5\n2,1\n3,9\n4,2\n5,8\n6,3\n"
+    expect run_command("in --thin 0 --table -o out") == not_a_picture("out")
+    expect run_command("in --thin 0 --table -o out --force") == CommandResult {}
+    expect read_file("out") == "height\n1\n2\n3\n4\n5\n6\n"
+  })
+}
+
+test "the table lacks just the columns that the list and the picture show as dropped" (
+  sheet: Sheet,
+  tenths: Tenths,
+  is_skipped: [Bool; 5],
+) with scenarios {
+  (input, names) = (sheet.csv(), sheet.names())
+  var options = "--thin {F64(tenths) / 10.0} --min-rows 3 --method {sheet.method.name}"
+  if sheet.likeness is :signed { options.add(" --signed") }
+  for at, name in names[..names.size - 1] {
+    if is_skipped[at] { options.add(" --skip {name}") }
+  }
+
+  with_tool(() => {
+    listed = run_command("{options} --list", input: input).stdout
+    lines = listed.lines().map(line => line.split('\t').list())
+    dropped: List<Text> = lines.filter(fields => fields[2] == "drop").map(fields => fields[1])
+    labels = Page(run_command(options, input: input).stdout).all("row-names", "text")
+    expect labels.filter(label => label.get("font-weight") != "bold").map(label => label.text)
+      == dropped
+
+    staying = List.filled_by(names.size, at => at).filter(at => not dropped.has(names[at]))
+    rows = input.lines().map(line => line.split(',').list())
+    expect run_command("{options} --table", input: input).stdout
+      == rows.map(row => staying.map(at => row[at]).join(",") + "\n").join("")
   })
 }
