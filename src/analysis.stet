@@ -68,6 +68,13 @@ pub fn analyze(dataset: Dataset, recipe: Recipe) -> Analysis {
       == cutting.pick_level(result.tree, distance.of_matrix(result.matrix, recipe.likeness))
   }
 
+  // Any thinning is of these scores.
+  claim if succeeds { (result.fates is none) == (recipe.thin is none) }
+  claim if succeeds and recipe.thin is some(threshold) and result.fates is some(fates) {
+    thinning.has_stand_ins(fates, result.matrix, recipe.likeness, threshold)
+      and thinning.keeps_no_twins(fates, result.matrix, recipe.likeness, threshold)
+  }
+
   claim if fails { recipe.cut is :groups(_) }
 
   matrix = Matrix(dataset, recipe.method, recipe.min_rows)

@@ -7,10 +7,57 @@ pub type Threshold = F64 where 0.0 <= it <= 1.0
 
 pub type Fate = keep | drop(stand_in: Size)
 
+spec fn is_twin_of(
+  matrix: Matrix,
+  likeness: Likeness,
+  threshold: Threshold,
+  a: Int,
+  b: Int,
+) -> Bool {
+  if not (0 <= a < matrix.size() and 0 <= b < matrix.size()) or a == b { return false }
+  shared = matrix.pair(a, b).shared_rows
+  matrix.pair(a, b).score is :known(r)
+    and likeness.distance(r) <= likeness.distance(threshold)
+    and (2 * shared >= matrix.pair(a, a).shared_rows or 2 * shared >= matrix.pair(b, b).shared_rows)
+}
+
+// Whether each dropped column's stand-in is kept, is its twin, and has nine tenths as many values.
+pub spec fn has_stand_ins(
+  fates: [Fate],
+  matrix: Matrix,
+  likeness: Likeness,
+  threshold: Threshold,
+) -> Bool {
+  fates.size == matrix.size() and every column, fate in fates {
+    if fate is :drop(stand_in) {
+      stand_in < fates.size
+        and fates[stand_in] is :keep
+        and is_twin_of(matrix, likeness, threshold, stand_in, column)
+        and 10 * matrix.pair(stand_in, stand_in).shared_rows
+          >= 9 * matrix.pair(column, column).shared_rows
+    }
+  }
+}
+
+pub spec fn keeps_no_twins(
+  fates: [Fate],
+  matrix: Matrix,
+  likeness: Likeness,
+  threshold: Threshold,
+) -> Bool {
+  every a, first in fates {
+    every b, second in fates {
+      if first is :keep and second is :keep { not is_twin_of(matrix, likeness, threshold, a, b) }
+    }
+  }
+}
+
 // A column shares with itself every row in which it has a value.
 fn value_count(matrix: Matrix, column: Int) -> Size { matrix.pair(column, column).shared_rows }
 
 fn are_twins(matrix: Matrix, likeness: Likeness, threshold: Threshold, a: Int, b: Int) -> Bool {
+  claim result == is_twin_of(matrix, likeness, threshold, a, b)
+
   pair = matrix.pair(a, b)
   :known(r) = pair.score else return false
   a != b
@@ -21,23 +68,75 @@ fn are_twins(matrix: Matrix, likeness: Likeness, threshold: Threshold, a: Int, b
 // Of the undecided columns that are nearly as full as any, the one with the most undecided twins. A
 // tie goes to the fuller, and then to the earlier. A column is undecided while it has no fate.
 fn next_to_keep(values: [Size], twins: [List<Size>], fates: [Fate?]) -> Size? {
+  require values.size == fates.size
+
+  claim (result is none) == fates.all(fate => fate is not none)
+  claim if result is some(kept) {
+    kept < fates.size and fates[kept] is none and every other, fate in fates {
+      if fate is none { 10 * values[kept] >= 9 * values[other] }
+    }
+  }
+
   undecided = List<Size>.filled_by(fates.size, at => at).filter(column => fates[column] is none)
   fullest = try undecided.map(column => values[column]).max()
   candidates = undecided.filter(column => 10 * values[column] >= 9 * fullest)
   candidates.max_by(column => (twins[column].count(twin => fates[twin] is none), values[column]))
 }
 
+// Keeps a column, as the stand-in for each of its twins that's still undecided.
+fn keep(edit fates: [Fate?], kept: Size, twins: [Size]) {
+  claim every column, fate in fates {
+    if column == kept {
+      fate is some(:keep)
+    } else if (old fates)[column] is none and twins.has(column) {
+      fate is some(:drop(stand_in)) and stand_in == kept
+    } else {
+      fate == (old fates)[column]
+    }
+  }
+
+  fates[kept] = :keep
+  for twin in twins {
+    if fates[twin] is none { fates[twin] = :drop(kept) }
+  }
+}
+
 // Returns the fate of each column, in the table's order.
 pub fn thin(matrix: Matrix, likeness: Likeness, threshold: Threshold) -> List<Fate> {
+  claim has_stand_ins(result, matrix, likeness, threshold)
+  claim keeps_no_twins(result, matrix, likeness, threshold)
+
   columns = List<Size>.filled_by(matrix.size(), at => at)
   values = columns.map(column => value_count(matrix, column))
   twins = columns.map(a => columns.filter(b => are_twins(matrix, likeness, threshold, a, b)))
+  prove every a in 0..matrix.size() {
+    every b in 0..matrix.size() {
+      twins[a].has(b) == is_twin_of(matrix, likeness, threshold, a, b)
+    }
+  }
+
   var fates = List<Fate?>.filled(columns.size, none)
   while next_to_keep(values, twins, fates) is some(kept) {
-    fates[kept] = :keep
-    for twin in twins[kept] {
-      if fates[twin] is none { fates[twin] = :drop(kept) }
+    invariant fates.size == matrix.size()
+    invariant every column, fate in fates {
+      if fate is some(:drop(stand_in)) {
+        stand_in < fates.size
+          and fates[stand_in] is some(:keep)
+          and is_twin_of(matrix, likeness, threshold, stand_in, column)
+          and 10 * values[stand_in] >= 9 * values[column]
+      }
     }
+
+    // Every twin of a kept column has been dropped.
+    invariant every a in 0..fates.size {
+      every b in 0..fates.size {
+        if fates[a] is some(:keep) and is_twin_of(matrix, likeness, threshold, a, b) {
+          fates[b] is some(:drop(_))
+        }
+      }
+    }
+
+    keep(edit fates, kept, twins[kept])
   }
 
   fates.map(fate => fate else panic("no column is left undecided"))
