@@ -283,6 +283,8 @@ fn compare(a: Series, b: Series, min_rows: MinRows) -> Pair {
     row => is_shared(a.values, b.values, row),
     row => is_shared(b.values, a.values, row),
   )
+
+  // So they're matched row by row.
   prove rows_in_both(a.values, b.values) == rows_in_both(b.values, a.values)
   Pair { score: :known(pearson(a.sample(b), b.sample(a))), shared_rows }
 }

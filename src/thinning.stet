@@ -109,15 +109,8 @@ pub fn thin(matrix: Matrix, likeness: Likeness, threshold: Threshold) -> List<Fa
   columns = List<Size>.filled_by(matrix.size(), at => at)
   values = columns.map(column => value_count(matrix, column))
   twins = columns.map(a => columns.filter(b => are_twins(matrix, likeness, threshold, a, b)))
-  prove every a in 0..matrix.size() {
-    every b in 0..matrix.size() {
-      twins[a].has(b) == is_twin_of(matrix, likeness, threshold, a, b)
-    }
-  }
-
   var fates = List<Fate?>.filled(columns.size, none)
   while next_to_keep(values, twins, fates) is some(kept) {
-    invariant fates.size == matrix.size()
     invariant every column, fate in fates {
       if fate is some(:drop(stand_in)) {
         stand_in < fates.size

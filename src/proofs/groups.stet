@@ -23,7 +23,7 @@ proof fn groups_are_clusters(groups: [Group], runs: [Run], order: [Size], p: Int
   prove every at, group in groups {
     (group.covers(p) and group.covers(q)) == (large[at].has(a) and large[at].has(b))
   } by {
-    member_is_covered(group, order, p)
+    member_is_covered(group, order, p)  // The group has `a` just if it covers its place.
     member_is_covered(group, order, q)  // The same holds of the other place.
   }
 }
