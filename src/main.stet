@@ -51,7 +51,7 @@ data Options {
   min_rows: MinRows = 5,  // a pair that shares fewer rows is unknown
   groups: GroupCount?,  // cut the tree where it has at least N groups
   cut: Correlation?,  // cut the tree at a mean correlation of R
-  thin: Threshold?,  // drop each column that has a strength of R or more with one that's kept
+  thin: Threshold?,  // say which columns to keep, and drop their twins at a strength of R or more
   no_header: Bool,  // read the first row as data, and name the columns "column 1" and so on
   skip: List<Text>,  // leave out this column
   missing: List<Text>,  // read this text as a gap, as in --missing -999

@@ -1,5 +1,7 @@
 #!/usr/bin/env python3
 # Runs the built program on 80 columns with 8 planted groups, and reads its picture as XML.
+# Then thins them, and checks the choice against scores that are worked out here.
+import itertools
 import math
 import os
 import random
@@ -60,3 +62,35 @@ for at in rng.sample(range(80 * 80), 40):
     score = f"{pearson(points):.2f}".replace("-0.00", "0.00").replace("-", "−")
     tooltip = parts["cells"][at].find(SVG + "title").text
     assert tooltip == f"{a} × {b}: {score} from {len(points):,} shared rows", tooltip
+
+
+def thinned(*options):
+    command = [os.environ["PROGRAM"], "table.csv", "--thin", "0.7", *options]
+    return subprocess.run(command, check=True, capture_output=True).stdout.decode()
+
+
+def shared(a, b):
+    return [point for point in zip(table[a], table[b]) if None not in point]
+
+
+lines = [line.split("\t") for line in thinned("--list").splitlines()]
+assert [fields[1] for fields in lines] == names
+kept = [fields[1] for fields in lines if fields[2:] == ["keep", "-", "-", "-"]]
+assert len(kept) == 8
+for a, b in itertools.combinations(kept, 2):
+    assert abs(pearson(shared(a, b))) < 0.7
+for _, name, fate, stand_in, score, rows in lines:
+    if name not in kept:
+        points = shared(name, stand_in)
+        assert fate == "drop" and stand_in in kept and abs(pearson(points)) >= 0.7
+        assert (score, rows) == (f"{pearson(points):.2f}", str(len(points)))
+
+parts = {group.get("id"): list(group) for group in xml.fromstring(thinned()).iter(SVG + "g")}
+for side in ["row-names", "column-names"]:
+    assert [label.text for label in parts[side] if label.get("font-weight") == "bold"] == kept
+assert len(parts["stand-ins"]) == 72
+
+with open("table.csv") as file:
+    rows = [line.split(",") for line in file.read().splitlines()]
+staying = [at for at, name in enumerate(rows[0]) if name in kept]
+assert thinned("--table") == "".join(",".join(row[at] for at in staying) + "\n" for row in rows)

@@ -83,3 +83,5 @@ done
 expect_exit 0 "$PROGRAM" --help
 expect_text out usage
 expect_text out 'at least N groups'
+expect_text out '--thin R'
+expect_text out '--table'
