@@ -9,6 +9,7 @@ and hovering over a cell in a browser shows its score and how many rows that cam
     stet build -o tmp/corrmap
     tmp/corrmap examples/fields.csv --title "Sixty wheat fields" -o tmp/fields.svg
     tmp/corrmap examples/fields.csv --skip plot_ha --method spearman --cut 0.5 --list
+    tmp/corrmap examples/fields.csv --skip yield_t_ha --thin 0.8 --table -o tmp/thin.csv
 
 The table is UTF-8, separated by commas, tabs, semicolons or bars. Its first row gives the names,
 with a warning if they could be data. With `--no-header` that row is data, and the columns are
@@ -24,9 +25,30 @@ unreadable file or a refused `-o`, and 3 if the result can't be written. (The ex
 made up.)
 
 `-o` follows links, and replaces an ordinary file only if it's empty or begins with `<svg `, as an
-earlier picture does. Any other, such as an earlier list or a file that can't be read, takes
+earlier picture does. Any other, such as a list, a table or a file that can't be read, takes
 `--force`. Even that won't replace the table's own file, or one with its first or last line. Nothing
 guards a file that the shell itself writes to, as with `> FILE` or `>> FILE`.
+
+## Thinning a table
+`--thin R`, with R from 0 to 1, says which columns to keep. It changes no score, order or group.
+
+Two columns are *twins*, whatever their groups, if their |r| is at least R (their r, with `--signed`)
+and they share at least half as many rows as the emptier one has values. Of the undecided columns
+that are at least nine tenths as full as the fullest of them, the one with the most undecided twins
+is kept. Those twins are dropped, and it's their *stand-in*. That's repeated until all are decided.
+A tie goes to the fuller column, and then to the earlier. A column with no twin is kept.
+
+- **The picture** has the kept names in bold. In a dropped column's row, a yellow frame marks the
+  cell where it meets its stand-in.
+- **`--list`** has four more fields on each line: `keep`, `-`, `-` and `-`, or `drop`, the stand-in,
+  their score and their shared rows.
+- **`--table`** gives your table without the dropped columns, in place of the picture. It needs
+  `--thin`, and can't go with `--list`. The rows, the columns' order, the separator and each cell's
+  text are yours, less blank lines, needless quotes and the spaces around a cell. Skipped columns
+  stay, so `--skip` an id, or the outcome that you're going to model.
+
+If just one column is left, the table has no separator to show, so a program that reads it, this one
+included, may split `1,5` at its comma.
 
 ## How it works
 1. **Score.** Each pair gets Pearson's r, or Spearman's, from the rows in which both have a value.
@@ -37,10 +59,12 @@ guards a file that the shell itself writes to, as with `> FILE` or `>> FILE`.
 
 On four cores, 80 columns of 200,000 rows take 3 s, or 15 s by Spearman's method. Time grows with the
 cube of the columns: 1,000 take 3 s and make a 130 MB picture, and 2,500 take 50 s and 2 GB of memory.
+`--table` adds about a second to those 200,000 rows.
 
 ## What's proved, and what's tested
-The proofs begin at the table of numbers that was read, and end at the scores, groups and branches
-that are handed to the drawing. They're about runs that get a result, and don't rule out a crash.
+The proofs begin at the table of numbers that was read, and end at the scores, groups, branches
+and kept columns that are handed to the drawing, the list or the thinned table. They're about runs
+that get a result, and don't rule out a crash.
 
 Proved:
 - Each column is in the tree's order exactly once.
@@ -54,6 +78,9 @@ Proved:
   joins them at or below the cut. Groups don't overlap, and are numbered down the order.
 - `--cut R` cuts at the distance that a score of R would get, and `--groups N` gives at least N groups
   or fails. The formula for that distance is only tested.
+- With `--thin`, no column is dropped without a stand-in that's kept, is its twin, and has at least
+  nine tenths as many values. No two kept columns are twins. A score is compared with R by the same
+  distance as for `--cut`, whose formula is only tested.
 - The tree's layout has a bar at each fork's height, with arms that lead to that fork's own leaves.
   No arm passes through a bar or lies along another arm. Bars touch only where tied forks share one.
 - The names that are made from a header all differ, even once they're reduced to what a reader can
@@ -75,11 +102,15 @@ Only tested:
   row gets its warning.
 - Against plain versions: reading the table and refusing a value that can't be read, the formula for
   r, which clusters are joined and how high, the best flips, the automatic cut, that `--groups`
-  takes the highest cut and fails only if there's none, and the list.
+  takes the highest cut and fails only if there's none, which of several twins is kept, and the list.
+- That `--thin` changes no score, order or group.
+- That the thinned table loses no row and changes no value, and lacks just the columns that the list
+  and the picture show as dropped.
 - All of the SVG. The tests read it back as a viewer would. They check the names' order and places,
-  each cell's shade and number, the hatching, the key, the outlines and bands, the forks and the cut
-  against the axis, and that nothing is cut off or covered. Text is measured as Helvetica, with a
-  square for each character beyond ASCII, so a long name in a wider font might not fit.
+  each cell's shade and number, the hatching, the key, the outlines and bands, the bold names and
+  the stand-ins' frames, the forks and the cut against the axis, and that nothing is cut off or
+  covered. Text is measured as Helvetica, with a square for each character beyond ASCII, so a long
+  name in a wider font might not fit.
 - That each option reaches the step that it's for, the messages and the exit codes.
 - That `-o` does save wherever it may.
 - That even `--force` can't overwrite a table that's given as `< FILE`, or that's piped in with its
