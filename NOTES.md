@@ -1,7 +1,13 @@
 # Notes
 
 ## Open questions
-None.
+The ticket for `--keep` says that a named column is kept, and stands in for its undecided twins. In
+two cases that would break a rule below, which the ticket doesn't lift. Both are refused with exit 1,
+as a `--keep` that can't be carried out.
+- **May two named columns be twins?** Keeping both breaks rule 11, and dropping one breaks rule 14.
+- **May a named column have under nine tenths as many values as an undecided twin?** Dropping that
+  twin breaks rule 10, and keeping it breaks rule 11. No other stand-in is sought for it, but one
+  that's named earlier does take it.
 
 ## Rules that must always hold
 1. Each of my columns appears exactly once in the picture and in the list.
@@ -22,7 +28,8 @@ None.
 11. No two kept columns are twins.
 12. The thinned table loses no row and changes no value, and lacks just the columns that the list
     and the picture show as dropped.
-13. `--thin` changes no score, order or group.
+13. `--thin` and `--keep` change no score, order or group.
+14. A column that I name with `--keep` is never dropped.
 
 ## Other rules
 - Opposites go together: columns are clustered by the strength of their correlation, whatever its
@@ -71,9 +78,13 @@ None.
 - Two columns are twins if their score is known and its strength is at least `--thin`'s R (the score
   itself, with `--signed`), and they share at least half as many rows as the emptier one has values.
   R is rounded to millionths, as the scores are, and the heading gives it so.
-- `--thin` looks at the undecided columns with at least nine tenths as many values as the fullest
-  undecided one. It keeps the one with the most undecided twins, then the most values, then the
-  earliest, and drops those twins. It repeats that until none is undecided.
+- The columns that `--keep` names are decided first, in the order of their first naming. Each is
+  kept, and its undecided twins are dropped. It takes the names that `--skip` does.
+- `--thin` then looks at the undecided columns with at least nine tenths as many values as the
+  fullest undecided one. It keeps the one with the most undecided twins, then the most values, then
+  the earliest, and drops those twins. It repeats that until none is undecided.
+- Only one `--keep` is blamed for a refusal: the first whose column is unknown or skipped, or else
+  the first that clashes with rule 10 or 11. Of its twins that are too full, the earliest is named.
 - A stand-in is the column that dropped it, even if another kept column is a closer twin.
 - In the list, a stand-in is named as on its own line, and shared rows have no thousands separator.
 - The heading's "kept, of how many" doesn't count skipped columns.
