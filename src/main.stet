@@ -4,11 +4,12 @@ import io
 import system
 import ./analysis { Cut, Recipe }
 import ./correlation { Correlation, Method, MinRows }
+import ./cutting { TooFewGroups }
 import ./dataset { Dialect }
 import ./distance { Likeness }
 import ./excerpt
 import ./picture
-import ./thinning { Threshold }
+import ./thinning { Clash, Threshold }
 
 // The result is all that's ever written, and only to a path that was checked against the table.
 claim never uses files except [files.read, io.save_or_print]
@@ -188,6 +189,16 @@ fn parse_table(text: Str, dialect: Dialect) -> dataset.Dataset {
   dataset.parse(text, dialect) catch problem { fail bad_table(problem.message()) }
 }
 
+fn analyze_table(measurements: dataset.Dataset, options: Options) -> analysis.Analysis {
+  analysis.analyze(measurements, options.recipe()) catch e {
+    fail bad_table(match e {
+      TooFewGroups(few) =>
+        "no cut of the tree gives more than {few.most.with_noun("group", "groups")}"
+      Clash(clash) => clash.message(measurements.columns.map(column => column.name))
+    })
+  }
+}
+
 fn say(message: Str) { Log.line("corrmap: {system.unquoted_line(message)}") }
 
 fn run(options: Options) {
@@ -202,10 +213,7 @@ fn run(options: Options) {
     say("the first row has numbers, but was taken as names (see --no-header)")
   }
 
-  found = analysis.analyze(measurements, options.recipe()) catch few {
-    fail bad_table("no cut of the tree gives more than {few.most.with_noun("group", "groups")}")
-  }
-
+  found = analyze_table(measurements, options)
   for column in 0..found.names.size {
     if found.warning(column) is some(warning) { say(warning) }
   }

@@ -7,6 +7,21 @@ pub type Threshold = F64 where 0.0 <= it <= 1.0
 
 pub type Fate = keep | drop(stand_in: Size)
 
+// Why a column that the user named can't be kept.
+pub type Clash =
+  | twins(column: Size, named_earlier: Size)
+  | too_patchy(column: Size, twin: Size)  // It can't stand in for this twin, nor be kept beside it.
+
+pub fn Clash.message(self, names: [Text]) -> Text {
+  match self {
+    :twins(column, earlier) =>
+      "can't keep both \"{names[earlier]}\" and \"{names[column]}\": they're twins"
+    :too_patchy(column, twin) =>
+      "can't keep \"{names[column]}\" in place of its twin \"{names[twin]}\": "
+        + "it has under nine tenths as many values"
+  }
+}
+
 spec fn is_twin_of(
   matrix: Matrix,
   likeness: Likeness,
@@ -65,6 +80,8 @@ fn are_twins(matrix: Matrix, likeness: Likeness, threshold: Threshold, a: Int, b
     and 2 * pair.shared_rows >= min(value_count(matrix, a), value_count(matrix, b))
 }
 
+fn is_nearly_as_full(values: Size, other_values: Size) -> Bool { 10 * values >= 9 * other_values }
+
 // Of the undecided columns that are nearly as full as any, the one with the most undecided twins. A
 // tie goes to the fuller, and then to the earlier. A column is undecided while it has no fate.
 fn next_to_keep(values: [Size], twins: [List<Size>], fates: [Fate?]) -> Size? {
@@ -79,7 +96,7 @@ fn next_to_keep(values: [Size], twins: [List<Size>], fates: [Fate?]) -> Size? {
 
   undecided = List<Size>.filled_by(fates.size, at => at).filter(column => fates[column] is none)
   fullest = try undecided.map(column => values[column]).max()
-  candidates = undecided.filter(column => 10 * values[column] >= 9 * fullest)
+  candidates = undecided.filter(column => is_nearly_as_full(values[column], fullest))
   candidates.max_by(column => (twins[column].count(twin => fates[twin] is none), values[column]))
 }
 
@@ -101,15 +118,36 @@ fn keep(edit fates: [Fate?], kept: Size, twins: [Size]) {
   }
 }
 
-// Returns the fate of each column, in the table's order.
-pub fn thin(matrix: Matrix, likeness: Likeness, threshold: Threshold) -> List<Fate> {
-  claim has_stand_ins(result, matrix, likeness, threshold)
-  claim keeps_no_twins(result, matrix, likeness, threshold)
+// Fails unless this column can be kept, and can stand in for each twin that's still undecided.
+fn refuse_clash(values: [Size], fates: [Fate?], column: Size, twins: [Size]) {
+  if fates[column] is some(:drop(stand_in)) { fail Clash.twins(column, stand_in) }
+  for twin in twins {
+    if fates[twin] is none and not is_nearly_as_full(values[column], values[twin]) {
+      fail Clash.too_patchy(column, twin)
+    }
+  }
+}
+
+// Returns the fate of each column, in the table's order. The `named` ones are kept first, in turn.
+pub fn thin(
+  matrix: Matrix,
+  likeness: Likeness,
+  threshold: Threshold,
+  named: [Size] = [],
+) -> List<Fate> {
+  claim if succeeds { has_stand_ins(result, matrix, likeness, threshold) }
+  claim if succeeds { keeps_no_twins(result, matrix, likeness, threshold) }
+  claim if fails { not named.is_empty() }
 
   columns = List<Size>.filled_by(matrix.size(), at => at)
   values = columns.map(column => value_count(matrix, column))
   twins = columns.map(a => columns.filter(b => are_twins(matrix, likeness, threshold, a, b)))
   var fates = List<Fate?>.filled(columns.size, none)
+  for kept in named {
+    refuse_clash(values, fates, kept, twins[kept])
+    keep(edit fates, kept, twins[kept])
+  }
+
   while next_to_keep(values, twins, fates) is some(kept) {
     invariant every column, fate in fates {
       if fate is some(:drop(stand_in)) {

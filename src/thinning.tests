@@ -7,6 +7,13 @@ fn fates_of(csv: Str, threshold: Threshold, likeness: Likeness = :strength) -> L
   thin(Matrix(dataset.parse(csv), :pearson, 3), likeness, threshold)
 }
 
+fn fates_keeping(csv: Str, threshold: Threshold, named: [Size]) -> List<Fate> {
+  thin(Matrix(dataset.parse(csv), :pearson, 3), :strength, threshold, named)
+}
+
+// At 0.8, b is a twin of a and of c, and there are no others.
+const chain = "a,b,c,d\n2,1,6,3\n1,2,4,6\n4,3,5,1\n3,4,2,5\n6,5,3,2\n5,6,1,4\n"
+
 // Columns that all rise together. Each has a value in just the rows from `start` up to `end`.
 fn rising(spans: [(Int, Int)]) -> Text {
   var csv = List.filled_by(spans.size, at => "c{at}").join(",") + "\n"
@@ -19,9 +26,8 @@ fn rising(spans: [(Int, Int)]) -> Text {
 }
 
 test "the middle of a chain is kept, and opposites are twins unless signs count" {
-  csv = "a,b,c,d\n2,1,6,3\n1,2,4,6\n4,3,5,1\n3,4,2,5\n6,5,3,2\n5,6,1,4\n"
-  expect fates_of(csv, 0.8) == [:drop(1), :keep, :drop(1), :keep]
-  expect fates_of(csv, 0.8, :signed) == [:keep, :drop(0), :keep, :keep]
+  expect fates_of(chain, 0.8) == [:drop(1), :keep, :drop(1), :keep]
+  expect fates_of(chain, 0.8, :signed) == [:keep, :drop(0), :keep, :keep]
 }
 
 test "exactly R is enough, to the nearest millionth" {
@@ -47,6 +53,29 @@ test "a column with more twins is kept just if it's nine tenths as full as the f
 
 test "a tie goes to the fuller column, and then to the earlier" {
   expect fates_of(rising([(0, 99), (0, 100), (0, 100)]), 1.0) == [:drop(1), :keep, :drop(1)]
+}
+
+test "named columns take their twins in the order that they're first named" {
+  expect fates_keeping(chain, 0.8, [0, 2, 0]) == [:keep, :drop(0), :keep, :keep]
+  expect fates_keeping(chain, 0.8, [2, 0, 2]) == [:keep, :drop(2), :keep, :keep]
+  expect fates_keeping(chain, 0.8, [3]) == fates_of(chain, 0.8)
+}
+
+test "two named twins are refused" {
+  expect fates_keeping(chain, 0.8, [0, 3, 1]) fails :twins(1, 0)
+  expect fates_keeping(chain, 0.8, [1, 0]) fails :twins(0, 1)
+}
+
+test "a named column has to be nine tenths as full as each twin that it would drop" {
+  expect fates_keeping(rising([(0, 100), (0, 90)]), 1.0, [1]) == [:drop(1), :keep]
+  expect fates_keeping(rising([(0, 100), (0, 89)]), 1.0, [1]) fails :too_patchy(1, 0)
+  expect fates_keeping(rising([(0, 150), (150, 160)]), 1.0, [1]) == [:keep, :keep]
+}
+
+test "a patchy column can be named once its fuller twin has another stand-in" {
+  csv = rising([(0, 20), (0, 100), (20, 120)])
+  expect fates_keeping(csv, 1.0, [2, 0]) == [:keep, :drop(2), :keep]
+  expect fates_keeping(csv, 1.0, [0, 2]) fails :too_patchy(0, 1)
 }
 
 type Width = Int where 1 <= it <= 12
@@ -79,8 +108,15 @@ fn chained_table(seed: u64, width: Width) -> Dataset {
   dataset.parse(csv)
 }
 
-// The ticket's steps, word for word.
-fn plain_thin(table: Dataset, matrix: Matrix, likeness: Likeness, tenths: Tenths) -> List<Fate> {
+// The tickets' steps, word for word. It's none if they'd keep two twins, or drop a column for one
+// that has under nine tenths as many values.
+fn plain_thin(
+  table: Dataset,
+  matrix: Matrix,
+  likeness: Likeness,
+  tenths: Tenths,
+  named: [Size] = [],
+) -> List<Fate>? {
   size = table.columns.size
   filled = table.columns.map(column => F64(column.values.count(value => value is not none)))
   is_twin = List.filled_by(size, a => List.filled_by(size, b => {
@@ -91,11 +127,15 @@ fn plain_thin(table: Dataset, matrix: Matrix, likeness: Likeness, tenths: Tenths
   }))
 
   var fates = List<Fate>.filled(size, :keep), undecided = List<Size>.filled_by(size, at => at)
+  if named.any(a => named.any(b => is_twin[a][b])) { return none }
   while not undecided.is_empty() {
     looked_at = undecided.filter(a => undecided.all(b => filled[a] * 10.0 >= filled[b] * 9.0))
-    kept = looked_at.sorted_by(a => (-undecided.count(b => is_twin[a][b]), -filled[a], a))[0]
+    best = looked_at.sorted_by(a => (-undecided.count(b => is_twin[a][b]), -filled[a], a))[0]
+    kept = named.first_where(a => undecided.has(a)) else best
     for column in undecided {
-      if is_twin[kept][column] { fates[column] = :drop(kept) }
+      if not is_twin[kept][column] { continue }
+      if filled[kept] * 10.0 < filled[column] * 9.0 { return none }
+      fates[column] = :drop(kept)
     }
 
     undecided.retain(column => column != kept and not is_twin[kept][column])
@@ -114,5 +154,23 @@ test "the choice is that of a plain version" (
   matrix = Matrix(table, method, 3)
   for tenths in 0..=10 {
     expect thin(matrix, likeness, F64(tenths) / 10.0) == plain_thin(table, matrix, likeness, tenths)
+  }
+}
+
+type Pick = Int where 0 <= it < 12
+type Picks = List<Pick> where 1 <= it.size <= 4
+
+test "with named columns, the choice or the refusal is that of a plain version" (
+  seed: u64,
+  width: Width,
+  likeness: Likeness,
+  picks: Picks,
+) {
+  table = chained_table(seed, width)
+  matrix = Matrix(table, :pearson, 3)
+  named: List<Size> = picks.map(pick => pick % width)
+  for tenths in 0..=10 {
+    fates: List<Fate>? = thin(matrix, likeness, F64(tenths) / 10.0, named) catch _ { none }
+    expect fates == plain_thin(table, matrix, likeness, tenths, named)
   }
 }
