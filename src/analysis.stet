@@ -19,7 +19,10 @@ pub data Recipe {
   min_rows: MinRows = 5,
   cut: Cut = :automatic,
   thin: Threshold? = none,
+  keep: List<Text> = [],  // The names of the columns that thinning keeps first, in turn.
 }
+
+pub data NoColumnToKeep { name: Text }
 
 // Everything that's shown comes from the one order of the tree's leaves.
 pub type Analysis {
@@ -57,7 +60,7 @@ pub fn analyze(dataset: Dataset, recipe: Recipe) -> Analysis {
     )
   }
 
-  // The cut is the one that was asked for. Only a number of groups can be out of reach.
+  // The cut is the one that was asked for.
   claim if succeeds and recipe.cut is :at(r) { result.level == recipe.likeness.distance(r) }
   claim if succeeds and recipe.cut is :groups(count) {
     result.runs.count(run => run.size > 1) >= count
@@ -75,9 +78,14 @@ pub fn analyze(dataset: Dataset, recipe: Recipe) -> Analysis {
       and thinning.keeps_no_twins(fates, result.matrix, recipe.likeness, threshold)
   }
 
-  claim if fails { recipe.cut is :groups(_) }
+  // Only a number of groups, or a column to keep, can be out of reach.
+  claim if fails cutting.TooFewGroups { .. } { recipe.cut is :groups(_) }
+  claim if fails { recipe.cut is :groups(_) or not recipe.keep.is_empty() }
 
+  names = dataset.columns.map(column => column.name)
+  named: List<Size> = recipe.keep.map(name => names.find(name) else fail NoColumnToKeep { name })
   matrix = Matrix(dataset, recipe.method, recipe.min_rows)
+  fates = recipe.thin.map(threshold => thinning.thin(matrix, recipe.likeness, threshold, named))
   distances = distance.of_matrix(matrix, recipe.likeness)
   tree = ordering.flip_branches(linkage.cluster(distances), distances)
   level = match recipe.cut {
@@ -86,9 +94,7 @@ pub fn analyze(dataset: Dataset, recipe: Recipe) -> Analysis {
     :at(r) => recipe.likeness.distance(r)
   }
 
-  names = dataset.columns.map(column => column.name)
   runs = cutting.cut(tree, level)
-  fates = recipe.thin.map(threshold => thinning.thin(matrix, recipe.likeness, threshold))
   Analysis { recipe, names, row_count: dataset.row_count, matrix, tree, level, runs, fates }
 }
 

@@ -2,7 +2,7 @@
 import cli
 import io
 import system
-import ./analysis { Cut, Recipe }
+import ./analysis { Cut, NoColumnToKeep, Recipe }
 import ./correlation { Correlation, Method, MinRows }
 import ./cutting { TooFewGroups }
 import ./dataset { Dialect }
@@ -53,6 +53,7 @@ data Options {
   groups: GroupCount?,  // cut the tree where it has at least N groups
   cut: Correlation?,  // cut the tree at a mean correlation of R
   thin: Threshold?,  // say which columns to keep, and drop their twins at a strength of R or more
+  keep: List<Text>,  // have --thin keep this column, and drop its twins
   no_header: Bool,  // read the first row as data, and name the columns "column 1" and so on
   skip: List<Text>,  // leave out this column
   missing: List<Text>,  // read this text as a gap, as in --missing -999
@@ -61,6 +62,7 @@ data Options {
   where groups is none or cut is none, "--groups and --cut can't be used together",
     signed or (cut else 0.0) >= 0.0, "a negative --cut needs --signed",
     not table or thin is not none, "--table needs --thin",
+    keep.is_empty() or thin is not none, "--keep needs --thin",
     not (table and list), "--table and --list can't be used together"
 
 Options is cli.Cli {
@@ -70,6 +72,7 @@ Options is cli.Cli {
   groups as "--groups N",
   cut as "--cut R",
   thin as "--thin R",
+  keep as "--keep NAME",
   skip as "--skip NAME"
 }
 
@@ -90,7 +93,7 @@ fn Options.recipe(self) -> Recipe {
   }
 
   likeness: Likeness = if @signed { :signed } else { :strength }
-  Recipe { method: @method, likeness, min_rows: @min_rows, cut, thin: @thin }
+  Recipe { method: @method, likeness, min_rows: @min_rows, cut, thin: @thin, keep: @keep }
 }
 
 type Failure { exit_code: u8, message: Text }
@@ -194,6 +197,8 @@ fn analyze_table(measurements: dataset.Dataset, options: Options) -> analysis.An
     fail bad_table(match e {
       TooFewGroups(few) =>
         "no cut of the tree gives more than {few.most.with_noun("group", "groups")}"
+      NoColumnToKeep { name } if options.skip.has(name) => "can't keep \"{name}\": it's skipped"
+      NoColumnToKeep { name } => "there's no column \"{name}\" to keep"
       Clash(clash) => clash.message(measurements.columns.map(column => column.name))
     })
   }

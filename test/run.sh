@@ -85,3 +85,4 @@ expect_text out usage
 expect_text out 'at least N groups'
 expect_text out '--thin R'
 expect_text out '--table'
+expect_text out '--keep NAME'
