@@ -522,31 +522,42 @@ test "a thinned table is saved, and replacing it takes --force" with scenarios {
   })
 }
 
+// Checks that the list, the picture and the table agree, and returns the dropped columns' names.
+fn check_dropped(sheet: Sheet, options: Str) -> List<Text> {
+  (input, names) = (sheet.csv(), sheet.names())
+  listed = run_command("{options} --list", input: input).stdout
+  lines = listed.lines().map(line => line.split('\t').list())
+  dropped: List<Text> = lines.filter(fields => fields[2] == "drop").map(fields => fields[1])
+  labels = Page(run_command(options, input: input).stdout).all("row-names", "text")
+  expect labels.filter(label => label.get("font-weight") != "bold").map(label => label.text)
+    == dropped
+
+  staying = List.filled_by(names.size, at => at).filter(at => not dropped.has(names[at]))
+  rows = input.lines().map(line => line.split(',').list())
+  expect run_command("{options} --table", input: input).stdout
+    == rows.map(row => staying.map(at => row[at]).join(",") + "\n").join("")
+
+  dropped
+}
+
+// The last column is never skipped, so that there's something to show.
+fn sheet_options(sheet: Sheet, is_skipped: [Bool; 5]) -> Text {
+  var options = "--min-rows 3 --method {sheet.method.name}"
+  if sheet.likeness is :signed { options.add(" --signed") }
+  for at, name in sheet.names()[..sheet.width - 1] {
+    if is_skipped[at] { options.add(" --skip {name}") }
+  }
+
+  options
+}
+
 test "the table lacks just the columns that the list and the picture show as dropped" (
   sheet: Sheet,
   tenths: Tenths,
   is_skipped: [Bool; 5],
 ) with scenarios {
-  (input, names) = (sheet.csv(), sheet.names())
-  var options = "--thin {F64(tenths) / 10.0} --min-rows 3 --method {sheet.method.name}"
-  if sheet.likeness is :signed { options.add(" --signed") }
-  for at, name in names[..names.size - 1] {
-    if is_skipped[at] { options.add(" --skip {name}") }
-  }
-
-  with_tool(() => {
-    listed = run_command("{options} --list", input: input).stdout
-    lines = listed.lines().map(line => line.split('\t').list())
-    dropped: List<Text> = lines.filter(fields => fields[2] == "drop").map(fields => fields[1])
-    labels = Page(run_command(options, input: input).stdout).all("row-names", "text")
-    expect labels.filter(label => label.get("font-weight") != "bold").map(label => label.text)
-      == dropped
-
-    staying = List.filled_by(names.size, at => at).filter(at => not dropped.has(names[at]))
-    rows = input.lines().map(line => line.split(',').list())
-    expect run_command("{options} --table", input: input).stdout
-      == rows.map(row => staying.map(at => row[at]).join(",") + "\n").join("")
-  })
+  options = "--thin {F64(tenths) / 10.0} {sheet_options(sheet, is_skipped)}"
+  with_tool(() => { _ = check_dropped(sheet, options) })
 }
 
 test "--keep decides its columns first, in the order that they're first named" with scenarios {
@@ -628,5 +639,35 @@ test "a named column looks like any other kept one" with scenarios {
     options = "--thin 0.8 {each("", "--list", "--table")}"
     expect run_command("{options} --keep d --keep b", input: chain)
       == run_command(options, input: chain)
+  })
+}
+
+test "a named column is in every result, and changes no score, order or group" (
+  sheet: Sheet,
+  tenths: Tenths,
+  is_skipped: [Bool; 5],
+) with scenarios {
+  (input, plain) = (sheet.csv(), sheet_options(sheet, is_skipped))
+  with_tool(() => {
+    unthinned = run_command("{plain} --list", input: input).stdout
+    cells =
+      Page(run_command(plain, input: input).stdout).all("cells", "text").map(cell => cell.text)
+    for line in unthinned.lines() {
+      name = line.cut('\t').1 else panic("a line has a name")
+      options = "{plain} --thin {F64(tenths) / 10.0} --keep {name}"
+      listed = run_command("{options} --list", input: input)
+
+      // Which tables are refused is checked against a plain version, in thinning.tests.
+      if listed.stderr.starts_with("corrmap: can't keep \"{name}\" in place of its twin") {
+        expect listed.exit_code == 1 and listed.stdout == ""
+        continue
+      }
+
+      expect not check_dropped(sheet, options).has(name)
+      lines = listed.stdout.lines().map(each => each.split('\t').list())
+      expect lines.map(fields => "{fields[0]}\t{fields[1]}\n").join("") == unthinned
+      page = Page(run_command(options, input: input).stdout)
+      expect page.all("cells", "text").map(cell => cell.text) == cells
+    }
   })
 }
