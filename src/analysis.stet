@@ -78,6 +78,13 @@ pub fn analyze(dataset: Dataset, recipe: Recipe) -> Analysis {
       and thinning.keeps_no_twins(fates, result.matrix, recipe.likeness, threshold)
   }
 
+  // No column that the user named is dropped.
+  claim if succeeds and result.fates is some(fates) {
+    every name in recipe.keep {
+      result.names.find(name) is some(column) and fates[column] is :keep
+    }
+  }
+
   // Only a number of groups, or a column to keep, can be out of reach.
   claim if fails cutting.TooFewGroups { .. } { recipe.cut is :groups(_) }
   claim if fails { recipe.cut is :groups(_) or not recipe.keep.is_empty() }

@@ -120,12 +120,54 @@ fn keep(edit fates: [Fate?], kept: Size, twins: [Size]) {
 
 // Fails unless this column can be kept, and can stand in for each twin that's still undecided.
 fn refuse_clash(values: [Size], fates: [Fate?], column: Size, twins: [Size]) {
+  claim if succeeds { fates[column] is not some(:drop(_)) }
+  claim if succeeds {
+    every twin in twins {
+      if fates[twin] is none { 10 * values[column] >= 9 * values[twin] }
+    }
+  }
+
+  claim if fails :twins(later, earlier) {
+    later == column and fates[column] is some(:drop(stand_in)) and stand_in == earlier
+  }
+
+  claim if fails :too_patchy(patchy, twin) {
+    patchy == column and twins.has(twin) and 10 * values[column] < 9 * values[twin]
+  }
+
   if fates[column] is some(:drop(stand_in)) { fail Clash.twins(column, stand_in) }
   for twin in twins {
     if fates[twin] is none and not is_nearly_as_full(values[column], values[twin]) {
       fail Clash.too_patchy(column, twin)
     }
   }
+}
+
+// Whether each column that's been dropped has a fit stand-in, and each kept one's twins are
+// dropped.
+spec fn is_sound_so_far(
+  fates: [Fate?],
+  matrix: Matrix,
+  likeness: Likeness,
+  threshold: Threshold,
+) -> Bool {
+  fates.size == matrix.size()
+    and (every column, fate in fates {
+      if fate is some(:drop(stand_in)) {
+        stand_in < fates.size
+          and fates[stand_in] is some(:keep)
+          and is_twin_of(matrix, likeness, threshold, stand_in, column)
+          and 10 * matrix.pair(stand_in, stand_in).shared_rows
+            >= 9 * matrix.pair(column, column).shared_rows
+      }
+    })
+    and every a in 0..fates.size {
+      every b in 0..fates.size {
+        if fates[a] is some(:keep) and is_twin_of(matrix, likeness, threshold, a, b) {
+          fates[b] is some(:drop(_))
+        }
+      }
+    }
 }
 
 // Returns the fate of each column, in the table's order. The `named` ones are kept first, in turn.
@@ -137,35 +179,49 @@ pub fn thin(
 ) -> List<Fate> {
   claim if succeeds { has_stand_ins(result, matrix, likeness, threshold) }
   claim if succeeds { keeps_no_twins(result, matrix, likeness, threshold) }
+  claim if succeeds {
+    every column in named { column < result.size and result[column] is :keep }
+  }
+
+  // A refusal is always about a named column, and its reason is true.
+  claim if fails :twins(column, earlier) {
+    named.has(column)
+      and named.has(earlier)
+      and is_twin_of(matrix, likeness, threshold, earlier, column)
+  }
+
+  claim if fails :too_patchy(column, twin) {
+    named.has(column)
+      and is_twin_of(matrix, likeness, threshold, column, twin)
+      and 10 * matrix.pair(column, column).shared_rows < 9 * matrix.pair(twin, twin).shared_rows
+  }
+
   claim if fails { not named.is_empty() }
 
   columns = List<Size>.filled_by(matrix.size(), at => at)
   values = columns.map(column => value_count(matrix, column))
   twins = columns.map(a => columns.filter(b => are_twins(matrix, likeness, threshold, a, b)))
   var fates = List<Fate?>.filled(columns.size, none)
-  for kept in named {
+  for at, kept in named {
+    invariant is_sound_so_far(fates, matrix, likeness, threshold)
+    invariant every column in named[..at] { column < fates.size and fates[column] is some(:keep) }
+    invariant every fate in fates {
+      if fate is some(:drop(stand_in)) { named.has(stand_in) }
+    }
+
+    prove every b in 0..fates.size {
+      if kept < fates.size {
+        twins[kept].has(b) == is_twin_of(matrix, likeness, threshold, kept, b)
+      }
+    }
+
     refuse_clash(values, fates, kept, twins[kept])
     keep(edit fates, kept, twins[kept])
   }
 
   while next_to_keep(values, twins, fates) is some(kept) {
-    invariant every column, fate in fates {
-      if fate is some(:drop(stand_in)) {
-        stand_in < fates.size
-          and fates[stand_in] is some(:keep)
-          and is_twin_of(matrix, likeness, threshold, stand_in, column)
-          and 10 * values[stand_in] >= 9 * values[column]
-      }
-    }
-
-    // Every twin of a kept column has been dropped.
-    invariant every a in 0..fates.size {
-      every b in 0..fates.size {
-        if fates[a] is some(:keep) and is_twin_of(matrix, likeness, threshold, a, b) {
-          fates[b] is some(:drop(_))
-        }
-      }
-    }
+    invariant is_sound_so_far(fates, matrix, likeness, threshold)
+    invariant every column in named { column < fates.size and fates[column] is some(:keep) }
 
     keep(edit fates, kept, twins[kept])
   }
