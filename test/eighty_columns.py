@@ -1,6 +1,7 @@
 #!/usr/bin/env python3
 # Runs the built program on 80 columns with 8 planted groups, and reads its picture as XML.
-# Then thins them, and checks the choice against scores that are worked out here.
+# Then thins them, and checks the choice against scores that are worked out here, with and
+# without --keep.
 import itertools
 import math
 import os
@@ -94,3 +95,13 @@ with open("table.csv") as file:
     rows = [line.split(",") for line in file.read().splitlines()]
 staying = [at for at, name in enumerate(rows[0]) if name in kept]
 assert thinned("--table") == "".join(",".join(row[at] for at in staying) + "\n" for row in rows)
+
+# One column of each story is named, in place of the one that was picked.
+named = list({name.split("_")[0]: name for name in names if name not in kept}.values())
+keeping = [word for name in named for word in ["--keep", name]]
+relisted = [line.split("\t") for line in thinned("--list", *keeping).splitlines()]
+assert [fields[:2] for fields in relisted] == [fields[:2] for fields in lines]
+assert [fields[1] for fields in relisted if fields[2] == "keep"] == named
+for _, name, _, stand_in, _, _ in relisted:
+    if name not in named:
+        assert stand_in in named and abs(pearson(shared(name, stand_in))) >= 0.7
