@@ -10,19 +10,20 @@ and hovering over a cell in a browser shows its score and how many rows that cam
     tmp/corrmap examples/fields.csv --title "Sixty wheat fields" -o tmp/fields.svg
     tmp/corrmap examples/fields.csv --skip plot_ha --method spearman --cut 0.5 --list
     tmp/corrmap examples/fields.csv --skip yield_t_ha --thin 0.8 --table -o tmp/thin.csv
+    tmp/corrmap examples/fields.csv --thin 0.8 --keep rain_mm --list
 
 The table is UTF-8, separated by commas, tabs, semicolons or bars. Its first row gives the names,
 with a warning if they could be data. With `--no-header` that row is data, and the columns are
-"column 1", "column 2" and so on, for `--skip` too.
+"column 1", "column 2" and so on, for `--skip` and `--keep` too.
 
 Numbers are read to about 16 digits, so values that differ only after that count as equal. Times in
 nanoseconds that span under a few microseconds thus score too low, or "never vary". Subtract the
 first time from each before you give them.
 
 With no file the table is read from standard input, and with no `-o` the result is printed. `--help`
-lists every option. The exit code is 1 for a table that can't be used, 2 for a wrong option, an
-unreadable file or a refused `-o`, and 3 if the result can't be written. (The example's numbers are
-made up.)
+lists every option. The exit code is 1 for a table that can't be used or a refused `--keep`, 2 for a
+wrong option, an unreadable file or a refused `-o`, and 3 if the result can't be written. (The
+example's numbers are made up.)
 
 `-o` follows links, and replaces an ordinary file only if it's empty or begins with `<svg `, as an
 earlier picture does. Any other, such as a list, a table or a file that can't be read, takes
@@ -49,6 +50,18 @@ A tie goes to the fuller column, and then to the earlier. A column with no twin 
 
 If just one column is left, the table has no separator to show, so a program that reads it, this one
 included, may split `1,5` at its comma.
+
+### Naming the columns to keep
+`--keep NAME` needs `--thin`, takes the names that `--skip` does, and can be repeated. The columns
+that you name are decided first, in that order. Each is kept, as the stand-in for its undecided
+twins, and the rest are then thinned as above. Naming a column again changes nothing. A named column
+looks like any other kept one, and no score, order or group changes.
+
+A `--keep` is refused, with exit code 1 and no result, if:
+- no column has that name, or it's skipped.
+- two named columns are twins. Name just one, or raise R.
+- the column has under nine tenths as many values as a twin that it would drop. To have both in the
+  thinned table, `--skip` one of them instead.
 
 ## How it works
 1. **Score.** Each pair gets Pearson's r, or Spearman's, from the rows in which both have a value.
@@ -81,6 +94,8 @@ Proved:
 - With `--thin`, no column is dropped without a stand-in that's kept, is its twin, and has at least
   nine tenths as many values. No two kept columns are twins. A score is compared with R by the same
   distance as for `--cut`, whose formula is only tested.
+- That holds with `--keep` too, and a column that it names is never dropped. If thinning refuses a
+  named column, it does have a twin that's named too, or one that it's under nine tenths as full as.
 - The tree's layout has a bar at each fork's height, with arms that lead to that fork's own leaves.
   No arm passes through a bar or lies along another arm. Bars touch only where tied forks share one.
 - The names that are made from a header all differ, even once they're reduced to what a reader can
@@ -103,7 +118,9 @@ Only tested:
 - Against plain versions: reading the table and refusing a value that can't be read, the formula for
   r, which clusters are joined and how high, the best flips, the automatic cut, that `--groups`
   takes the highest cut and fails only if there's none, which of several twins is kept, and the list.
-- That `--thin` changes no score, order or group.
+- Against a plain version too: that named columns take their twins first and in turn, and that one
+  isn't refused for a fuller twin that an earlier one has dropped.
+- That `--thin` and `--keep` change no score, order or group.
 - That the thinned table loses no row and changes no value, and lacks just the columns that the list
   and the picture show as dropped.
 - All of the SVG. The tests read it back as a viewer would. They check the names' order and places,
