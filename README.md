@@ -61,7 +61,7 @@ A `--keep` is refused, with exit code 1 and no result, if:
 - no column has that name, or it's skipped.
 - two named columns are twins. Name just one, or raise R.
 - the column has under nine tenths as many values as a twin that it would drop. To have both in the
-  thinned table, `--skip` one of them instead.
+  thinned table, `--skip` that twin.
 
 ## How it works
 1. **Score.** Each pair gets Pearson's r, or Spearman's, from the rows in which both have a value.
