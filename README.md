@@ -27,8 +27,9 @@ example's numbers are made up.)
 
 `-o` follows links, and replaces an ordinary file only if it's empty or begins with `<svg `, as an
 earlier picture does. Any other, such as a list, a table or a file that can't be read, takes
-`--force`. Even that won't replace the table's own file, or one with its first or last line. Nothing
-guards a file that the shell itself writes to, as with `> FILE` or `>> FILE`.
+`--force`. Even that won't replace the file that you give as the table, or one with the table's first
+or last line. But if a pipe changes both of those lines, as `cut` does, `--force` can overwrite your
+table. Nothing guards a file that the shell itself writes to, as with `> FILE` or `>> FILE`.
 
 ## Thinning a table
 `--thin R`, with R from 0 to 1, says which columns to keep. It changes no score, order or group.
@@ -75,37 +76,40 @@ cube of the columns: 1,000 take 3 s and make a 130 MB picture, and 2,500 take 50
 `--table` adds about a second to those 200,000 rows.
 
 ## What's proved, and what's tested
-The proofs begin at the table of numbers that was read, and end at the scores, groups, branches
-and kept columns that are handed to the drawing, the list or the thinned table. They're about runs
-that get a result, and don't rule out a crash.
+The proofs cover what's worked out from your numbers, and the checks before a save. Reading the table
+and the options is only tested, and so is turning the answers into the picture, the list and the
+thinned table. The proofs don't rule out a crash.
 
 Proved:
 - Each column is in the tree's order exactly once.
-- Looking up two columns, in either order, gives one answer, and it's about those two. It's unknown
-  just when they have too few shared rows, or one of them doesn't vary in those rows.
+- A pair of columns has the same score either way round. It's unknown just when they have too few
+  shared rows, or one of them doesn't vary in those rows.
 - A score is made from just the shared rows, matched row by row: from their values, or for
-  Spearman's method from their ranks among those rows. The formula that they go into is only tested.
-- The clustering starts from those scores. Flipping only swaps the halves of forks, so it never
-  changes a cluster or its height.
+  Spearman's method from their ranks among those rows.
+- The clustering starts from those scores. Flipping a branch never changes a cluster or its height.
 - Each cluster is one unbroken run of the order. Two columns are in one group just when the tree
   joins them at or below the cut. Groups don't overlap, and are numbered down the order.
-- `--cut R` cuts at the distance that a score of R would get, and `--groups N` gives at least N groups
-  or fails. The formula for that distance is only tested.
+- `--cut R` cuts the tree at R, and `--groups N` gives at least N groups or fails.
 - With `--thin`, no column is dropped without a stand-in that's kept, is its twin, and has at least
-  nine tenths as many values. No two kept columns are twins. A score is compared with R by the same
-  distance as for `--cut`, whose formula is only tested.
-- That holds with `--keep` too, and a column that it names is never dropped. If thinning refuses a
-  named column, it does have a twin that's named too, or one that it's under nine tenths as full as.
-- The tree's layout has a bar at each fork's height, with arms that lead to that fork's own leaves.
-  No arm passes through a bar or lies along another arm. Bars touch only where tied forks share one.
-- The names that are made from a header all differ, even once they're reduced to what a reader can
-  see. That the reduction matches the list and the picture is only tested.
-- The result is the only file that's written. Without `--force`, it's saved only where there was
-  found to be no ordinary file, an empty one, or one that begins with `<svg `.
-- With or without `--force`, `-o` is first checked not to be the file that was named as the table. A
-  search of it for the table's lines also comes first, and a find stops the save. The search is only
-  tested, and passes over a file that the user can't read. Another program could still change or
-  move a file between any of these checks and the save.
+  nine tenths as many values. No two kept columns are twins. Both hold with `--keep` too.
+- Thinning never drops a column that `--keep` names. If it refuses one because of a twin, the reason
+  is true: both are named, or the named one has under nine tenths as many values. That every other
+  `--keep` of an unskipped column is accepted is only tested.
+- The tree's branches never cross or run along each other, except that tied forks share a bar. Each
+  fork is at its own height, and leads to its own columns.
+- No two columns get the same name, even ignoring differences that a reader can't see. The judging of
+  what a reader can see is only tested.
+- The result is the only file that's written. Without `--force`, it replaces an ordinary file only if
+  that was found to be empty, or to begin with `<svg `.
+- Even with `--force`, nothing is saved if `-o` is found to be the file that you named as the table,
+  or if a search finds the table's first or last line in it. The search itself is only tested, and
+  passes over a file that you can't read.
+
+Those rules have two gaps:
+- The arithmetic is only tested. That's the formula for r, and the step that makes it |r| (or leaves
+  it, with `--signed`) and rounds it to millionths. Clusters, `--cut` and twins all rely on both.
+- `-o` is checked before the scores are worked out, and not again. A file that's put there while the
+  command runs is overwritten.
 
 Checked on every run, with a crash if it's false:
 - No fork is lower than one inside it. The proofs about the cut and the layout rely on this.
@@ -115,11 +119,11 @@ Only tested:
 - The choice of the separator, which is a guess if several fit.
 - That `--no-header` gives what a header of "column 1", "column 2" and so on would, and when a first
   row gets its warning.
-- Against plain versions: reading the table and refusing a value that can't be read, the formula for
-  r, which clusters are joined and how high, the best flips, the automatic cut, that `--groups`
-  takes the highest cut and fails only if there's none, which of several twins is kept, and the list.
-- Against a plain version too: that named columns take their twins first and in turn, and that one
-  isn't refused for a fuller twin that an earlier one has dropped.
+- Reading the table, and refusing a value that can't be read.
+- Which clusters are joined and how high, the best flips, the automatic cut, and that `--groups`
+  takes the highest cut and fails only if there's none.
+- Which of several twins is kept, and that named columns take their twins first and in turn.
+- That the list shows the groups, and the kept and dropped columns, that were worked out.
 - That `--thin` and `--keep` change no score, order or group.
 - That the thinned table loses no row and changes no value, and lacks just the columns that the list
   and the picture show as dropped.
@@ -131,5 +135,4 @@ Only tested:
 - That each option reaches the step that it's for, the messages and the exit codes.
 - That `-o` does save wherever it may.
 - That even `--force` can't overwrite a table that's given as `< FILE`, or that's piped in with its
-  first or last line unchanged. It does overwrite one whose every line is changed on the way, as by
-  `cut`.
+  first or last line unchanged.
