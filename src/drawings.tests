@@ -84,3 +84,71 @@ pub fn wide_table(width: Int) -> Text {
 // The widest picture that shows its scores, the first that doesn't, and one with the smallest
 // cells.
 pub fn each_wide_drawing() -> Drawing { draw(wide_table(each(30, 31, 80))) }
+
+// A picture as an earlier release saved it. Users still have such files, so never bring it up to
+// date.
+pub const saved_picture = """
+  <svg xmlns="http://www.w3.org/2000/svg" width="538" height="244" viewBox="0 0 538 244"
+   font-family="Helvetica, Arial, sans-serif" fill="#222">
+  <title>Last week</title>
+  <defs><pattern id="unknown" width="4" height="4" patternUnits="userSpaceOnUse" patternTransform="rotate(45)">
+  <rect width="4" height="4" fill="#e2e2e2"/><rect width="1.2" height="4" fill="#969696"/></pattern></defs>
+  <rect width="538" height="244" fill="#fff"/>
+  <g transform="translate(24 24)">
+  <text y="16" font-size="20" font-weight="bold">Last week</text>
+  <text y="37" font-size="12" fill="#555">1 column, 5 rows, 0 groups. Pearson correlation (r), clustered by |r|.</text>
+  <g id="key" font-size="10" fill="#555" transform="translate(0 52)">
+  <linearGradient id="scale"><stop offset='0%' stop-color='#053061'/><stop offset='10%' stop-color='#2166ac'/><stop offset='20%' stop-color='#4393c3'/><stop offset='30%' stop-color='#92c5de'/><stop offset='40%' stop-color='#d1e5f0'/><stop offset='50%' stop-color='#f7f7f7'/><stop offset='60%' stop-color='#fddbc7'/><stop offset='70%' stop-color='#f4a582'/><stop offset='80%' stop-color='#d6604d'/><stop offset='90%' stop-color='#b2182b'/><stop offset='100%' stop-color='#67001f'/></linearGradient>
+  <rect width="200" height="12" fill="url(#scale)"/>
+  <text y="25">−1 opposite</text>
+  <text x="100" y="25" text-anchor="middle">0</text>
+  <text x="200" y="25" text-anchor="end">together 1</text>
+  <rect x="224" width="12" height="12" fill="url(#unknown)"/>
+  <text x="242" y="10">unknown: under 5 shared rows, or no variation</text>
+  </g>
+  </g>
+  <g transform="translate(226 136)">
+  <g id="axis" font-size="10" text-anchor="middle" fill="#555">
+  <line x1="-6" x2="-6" y1="0" y2="48" stroke="#eee"/>
+  <line x1="-6" x2="-6" y1="48" y2="52" stroke="#999"/>
+  <text x="-6" y="64">1</text>
+  <line x1="-51" x2="-51" y1="0" y2="48" stroke="#eee"/>
+  <line x1="-51" x2="-51" y1="48" y2="52" stroke="#999"/>
+  <text x="-51" y="64">0.75</text>
+  <line x1="-96" x2="-96" y1="0" y2="48" stroke="#eee"/>
+  <line x1="-96" x2="-96" y1="48" y2="52" stroke="#999"/>
+  <text x="-96" y="64">0.5</text>
+  <line x1="-141" x2="-141" y1="0" y2="48" stroke="#eee"/>
+  <line x1="-141" x2="-141" y1="48" y2="52" stroke="#999"/>
+  <text x="-141" y="64">0.25</text>
+  <line x1="-186" x2="-186" y1="0" y2="48" stroke="#eee"/>
+  <line x1="-186" x2="-186" y1="48" y2="52" stroke="#999"/>
+  <text x="-186" y="64">0</text>
+  <line x1="-186" x2="-6" y1="48" y2="48" stroke="#999"/>
+  <text x="-96" y="80" font-size="11">mean |r| between branches</text>
+  </g>
+  <g id="cut" font-size="10" text-anchor="middle" fill="#555">
+  <line x1="-96" x2="-96" y1="-4" y2="48" stroke="#555" stroke-dasharray="5 4"/>
+  <text x="-96" y="-8">cut at 0.50</text>
+  </g>
+
+  <g id="tree" fill="none" stroke-width="1.4">
+  </g>
+  <g id='cells' font-size='10' text-anchor='middle' shape-rendering='crispEdges'>
+  <rect x='0' y='0' width='40' height='40' fill='#67001f'><title>x × x: 1.00 from 5 shared rows</title></rect>
+  <text x='20' y='20' dy='.35em' fill='#ffffff' pointer-events='none'>1.00</text>
+  </g>
+  <g id="halos" fill="none" stroke="#fff" stroke-width="4">
+  </g>
+  <g id="blocks" fill="none" stroke="#111" stroke-width="2">
+  </g>
+  <g id="row-names" font-size="13">
+  <text x='67' y='20' dy='.35em' fill='#555555'>x</text>
+  </g>
+  <g id="column-names" font-size="13" text-anchor="end" transform="rotate(-90)">
+  <text x='-67' y='20' dy='.35em' fill='#555555'>x</text>
+  </g>
+  </g>
+  </svg>
+
+  """

@@ -1,7 +1,7 @@
 // These tests run the real main on a simulated machine.
 import file_details
 import server/scenarios { CommandResult, read_file, run_command, start_command, write_file }
-import ./drawings { Sheet }
+import ./drawings { Sheet, saved_picture }
 import ./samples { Tenths }
 import ./viewer { Page }
 
@@ -190,6 +190,31 @@ test "a table is kept though none of its lines was read" with scenarios {
     result = run_command(each("-o t", "-o t in"), input: without_ids)
     expect read_file("t") == with_ids
     expect result == not_a_picture("t")
+  })
+}
+
+const logo = """
+  <svg xmlns="http://www.w3.org/2000/svg" width="64" height="64" viewBox="0 0 64 64">
+  <title>Logo</title>
+  <circle cx="32" cy="32" r="30" fill="#222"/>
+  </svg>
+
+  """
+
+test "a hand-made SVG isn't replaced" with scenarios {
+  with_tool(() => {
+    write_file("logo.svg", logo)
+    result = run_command("--list -o logo.svg", input: without_ids)
+    expect read_file("logo.svg") == logo
+    expect result == not_a_picture("logo.svg")
+  })
+}
+
+test "a picture that an earlier release saved is replaced" with scenarios {
+  with_tool(() => {
+    write_file("p.svg", saved_picture)
+    expect run_command("in -o p.svg") == CommandResult {}
+    expect read_file("p.svg") == run_command("in").stdout
   })
 }
 
