@@ -264,6 +264,79 @@ test "-o replaces a file just if it's empty or begins as a picture does, or with
   })
 }
 
+// What an SVG can be put together from. Its maker may have copied some of a picture.
+type Element = title | hatching | other_pattern | circle | whole_picture
+type Elements = List<Element> where it.size <= 3
+type Root = copied | plain | other_font | with_id | around_picture
+
+fn Element.text(self) -> Text {
+  match self {
+    :title => "<title>Correlation heat map</title>\n"
+    :hatching => saved_picture.lines()[3..5].join("\n") + "\n"
+    :other_pattern => "<defs><pattern id=\"unknown\" width=\"8\" height=\"8\"/></defs>\n"
+    :circle => "<circle r=\"30\"/>\n"
+    :whole_picture => saved_picture
+  }
+}
+
+fn Root.text(self) -> Text {
+  tag = saved_picture.lines()[..2].join("\n") + "\n"
+  match self {
+    :copied => tag
+    :plain => logo.lines()[0] + "\n"
+    :other_font => tag.replace("Helvetica", "Futura")
+    :with_id => tag.replace(" viewBox", " id=\"logo\" viewBox")
+    :around_picture => logo.lines()[0] + tag
+  }
+}
+
+test "an SVG is replaced just if its tag, title and hatching are a picture's" (
+  root: Root,
+  first: Element,
+  second: Element,
+  others: Elements,
+) with scenarios {
+  had = root.text() + ([first, second] + others).map(each => each.text()).join("") + "</svg>\n"
+  with_tool(() => {
+    write_file("out", had)
+    result = run_command("in -o out")
+    if (root, first, second) is (:copied, :title, :hatching) {
+      expect result == CommandResult {}
+    } else {
+      expect read_file("out") == had
+      expect result == not_a_picture("out")
+    }
+  })
+}
+
+// What a title can be put together from.
+table Phrase | text: Str {
+  word       | "Wheat"
+  line_break | "\r\n"
+  markup     | "</title><\"&>"
+  control    | "\u{1}"
+  accent     | "é"
+}
+
+test "every picture that the program draws is replaced" (
+  sheet: Sheet,
+  title: List<Phrase>,
+  is_long: Bool,
+  is_thinned: Bool,
+) with scenarios {
+  words = title.map(phrase => phrase.text).join("") + "&".repeat(if is_long { 20_000 } else { 0 })
+  found = drawings.draw(sheet.csv(), Recipe {
+    ..sheet.recipe(),
+    thin: if is_thinned { 0.5 } else { none },
+  }).found
+
+  with_tool(() => {
+    write_file("out", picture.svg(found, words))
+    expect run_command("in --list -o out") == CommandResult {}
+    expect read_file("out") == two_groups
+  })
+}
+
 test "a line of the table protects a file first, however that begins" with scenarios {
   with_tool(() => {
     had = "{each("<svg", "<svg ")}\n6,3,-6,2"
