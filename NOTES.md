@@ -17,8 +17,8 @@ as a `--keep` that can't be carried out.
 4. Every cluster is one unbroken run. Flipping a branch never changes who is in a cluster.
 5. The tree's branches never cross.
 6. A value that can't be read is never dropped in silence.
-7. Without `--force`, `-o` never changes an existing file that holds anything but a picture, however
-   my table arrives.
+7. Without `--force`, `-o` never changes a file that it finds to hold anything but one of this
+   program's pictures, however my table arrives.
 8. Even with `--force`, `-o` never overwrites my table's own file, or one that's found to have its
    first or last line.
 9. With `--no-header`, I get just the result that I'd get by putting the names "column 1", "column 2"

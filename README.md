@@ -25,11 +25,15 @@ lists every option. The exit code is 1 for a table that can't be used or a refus
 wrong option, an unreadable file or a refused `-o`, and 3 if the result can't be written. (The
 example's numbers are made up.)
 
-`-o` follows links, and replaces an ordinary file only if it's empty or begins with `<svg `, as an
-earlier picture does. Any other, such as a list, a table or a file that can't be read, takes
-`--force`. Even that won't replace the file that you give as the table, or one with the table's first
-or last line. But if a pipe changes both of those lines, as `cut` does, `--force` can overwrite your
-table. Nothing guards a file that the shell itself writes to, as with `> FILE` or `>> FILE`.
+`-o` follows links, and replaces an ordinary file only if it's empty or is an earlier picture. **A
+file is an earlier picture if, up to its first `</defs>`, it's byte for byte what this program
+writes, apart from the size and the title.** That covers the `<svg` tag, the title and the hatching.
+The rest isn't looked at, so a picture that you've edited further down is still replaced.
+
+Any other file, such as a logo, a list, a table or one that can't be read, takes `--force`. Even that
+won't replace the file that you give as the table, or one with the table's first or last line. But if
+a pipe changes both of those lines, as `cut` does, `--force` can overwrite your table. Nothing guards
+a file that the shell itself writes to, as with `> FILE` or `>> FILE`.
 
 ## Thinning a table
 `--thin R`, with R from 0 to 1, says which columns to keep. It changes no score, order or group.
@@ -100,7 +104,8 @@ Proved:
 - No two columns get the same name, even ignoring differences that a reader can't see. The judging of
   what a reader can see is only tested.
 - The result is the only file that's written. Without `--force`, it replaces an ordinary file only if
-  that was found to be empty, or to begin with `<svg `.
+  that was found to be empty, or to pass the check for an earlier picture. That the check passes
+  this program's pictures, and no other SVG, is only tested.
 - Even with `--force`, nothing is saved if `-o` is found to be the file that you named as the table,
   or if a search finds the table's first or last line in it. The search itself is only tested, and
   passes over a file that you can't read.

@@ -20,13 +20,13 @@ claim before io.save_or_print(path, _) {
   }
 }
 
-// Whether the place was seen to have nothing to lose, or to begin as a picture does.
+// Whether the place was seen to have nothing to lose, or to be one of this program's pictures.
 spec fn is_replaceable(path: Path) -> Bool {
   (any io.stat(named) returned found {
     named == path and not (found is some(file) and file.kind is :file and file.size > 0)
   })
     or every contents: List<u8> {
-      if io.holds(path.display(), contents) { contents.starts_with("<svg ") }
+      if io.holds(path.display(), contents) { picture.is_own(contents) }
     }
 }
 
@@ -141,18 +141,21 @@ fn has_contents(path: Path) -> Bool {
   io.stat(path) is some(file) and file.kind is :file and file.size > 0
 }
 
-// Any file but an earlier picture may be a table, and even a list is one.
+// A title can be of any length, so an SVG is read whole. No other file has to be.
+fn is_earlier_picture(path: Path) -> Bool {
+  file = io.open(path)
+  file.read_exact(0, picture.opening.size) is some(start)
+    and start == picture.opening.bytes
+    and picture.is_own(file.read_all())
+}
+
+// Any file but an earlier picture may be a table or a drawing, and even a list is a table.
 fn refuse_to_replace_data(output: Path?) {
   path = output else return
   if not (has_contents(path) catch e { fail lost_output("{e}") }) { return }
 
-  start = io.open(path).read_exact(0, picture.opening.size) catch _ {
-    fail needs_force(path, "can't be read")
-  }
-
-  if not (start is some(bytes) and bytes == picture.opening.bytes) {
-    fail needs_force(path, "isn't an earlier picture")
-  }
+  is_picture = is_earlier_picture(path) catch _ { fail needs_force(path, "can't be read") }
+  if not is_picture { fail needs_force(path, "isn't an earlier picture") }
 }
 
 // A pipe doesn't say which file it came from, and filters such as grep may lie between. But a file

@@ -221,12 +221,13 @@ test "a picture that an earlier release saved is replaced" with scenarios {
 // What an existing file begins with. Any bytes may follow.
 table Opening | text: Str {
   nothing     | ""
-  picture     | "<svg "
+  picture     | saved_picture
+  any_svg     | "<svg "
   cut_short   | "<svg"
   capitals    | "<SVG "
-  indented    | " <svg "
-  marked      | "\u{feff}<svg "
-  prolog      | "<?xml version=\"1.0\"?>\n<svg "
+  indented    | " {saved_picture}"
+  marked      | "\u{feff}{saved_picture}"
+  prolog      | "<?xml version=\"1.0\"?>\n{saved_picture}"
   blank_line  | "\n"
   list        | "1\tx\n1\ty\n"
   other_table | "x,y\n1,2\n"
@@ -254,7 +255,7 @@ test "-o replaces a file just if it's empty or begins as a picture does, or with
     if shares_line {
       expect result == refusal(2, "--out would overwrite the table")
       expect scenarios.read_file_bytes("out") == had
-    } else if is_forced or had.is_empty() or had.starts_with("<svg ") {
+    } else if is_forced or had.is_empty() or opening is :picture {
       expect result == CommandResult {}
       expect read_file("out") == run_command(options, input: weather).stdout
     } else {
@@ -339,7 +340,7 @@ test "every picture that the program draws is replaced" (
 
 test "a line of the table protects a file first, however that begins" with scenarios {
   with_tool(() => {
-    had = "{each("<svg", "<svg ")}\n6,3,-6,2"
+    had = "{each("<svg", "<svg ", saved_picture)}\n6,3,-6,2"
     write_file("out", had)
     expect run_command("in -o out {each("", "--force")}")
       == refusal(2, "--out would overwrite the table")
@@ -363,7 +364,7 @@ test "--force replaces an earlier list but not the table, and alone it does noth
 
 test "a file that can't be read is refused, unless it's empty or --force is given" with scenarios {
   with_tool(() => {
-    write_file("out", each(with_ids, "<svg "))
+    write_file("out", each(with_ids, saved_picture))
     write_file("empty", "")
     for name in ["out", "empty"] { file_details.chmod("./{name}", 0o200) }
     expect run_command("in -o out") == refusal(2, `"out" can't be read (use --force to replace it)`)
@@ -374,7 +375,7 @@ test "a file that can't be read is refused, unless it's empty or --force is give
 
 test "a picture that can't be written isn't blamed on the command" with scenarios {
   with_tool(() => {
-    write_file("out", "<svg ")
+    write_file("out", saved_picture)
     file_details.chmod("out", 0o400)
     expect run_command("in -o out {each("", "--force")}") == refusal(3, `"out": access is denied`)
   })
@@ -716,12 +717,12 @@ test "a --keep that can't be carried out says why, and nothing is printed or sav
         `can't keep "patchy" in place of its twin "p": it has under nine tenths as many values`,
       ),
     )
-    write_file("old", "<svg ")
+    write_file("old", saved_picture)
     for output in ["", "--list", "--table", "-o new", "-o old"] {
       expect run_command("--thin 0.8 {options} {output}", input: input) == refusal(1, message)
     }
 
-    expect read_file("new") is none and read_file("old") == "<svg "
+    expect read_file("new") is none and read_file("old") == saved_picture
   })
 }
 

@@ -8,8 +8,32 @@ import ./heat_map
 
 pub const default_title = "Correlation heat map"
 
-// Every picture begins with this, which is how --out knows that it may replace one.
+// Every picture begins with this, as most other SVGs do.
 pub const opening = "<svg "
+
+// How every picture begins, around the numbers of its size and then its title. Those that users
+// have saved are known by this, so `svg` has to keep to it.
+const around_size: List<Text> = [
+  `<svg xmlns="http://www.w3.org/2000/svg" width="`,
+  `" height="`,
+  `" viewBox="0 0 `,
+  " ",
+  "\"\n font-family=\"Helvetica, Arial, sans-serif\" fill=\"#222\">\n<title>",
+]
+
+const after_title = "</title>\n<defs>{heat_map.hatching.xml()}</defs>"
+const digits = ascii_set("0123456789")
+
+// Whether a file is one of this program's pictures, going by how it begins.
+pub fn is_own(contents: [u8]) -> Bool {
+  var rest = contents
+  for piece in around_size {
+    after = rest.strip_prefix(piece) else return false
+    rest = after[after.skip(0, digits)..]
+  }
+
+  rest[rest.find_or_end('<')..].starts_with(after_title)
+}
 
 pub fn svg(found: Analysis, title: Str = default_title) -> Text {
   frame = Frame(found.names, may_be_bold: found.fates is not none)
