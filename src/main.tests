@@ -659,6 +659,24 @@ test "the table lacks just the columns that the list and the picture show as dro
   with_tool(() => { _ = check_dropped(sheet, options) })
 }
 
+fn chance_warning(dropped: Str, stand_in: Str, rows: Int) -> Text {
+  "corrmap: column \"{dropped}\" is dropped for \"{stand_in}\" on only {rows} shared rows, "
+    + "so the match may be chance (see --min-rows)\n"
+}
+
+test "a column that's dropped on five rows gets a warning, and one on twenty doesn't"
+    with scenarios {
+  input = "cm,mm,wt,patchy\n1,10,7,6\n2,20,2,1\n3,30,9,9\n4,40,4,5\n5,50,5,4\n6,60,8,\n"
+    + "7,70,1,\n8,80,6,\n9,90,3,\n10,100,9,\n11,110,2,\n12,120,7,\n13,130,4,\n"
+    + "14,140,8,\n15,150,1,\n16,160,5,\n17,170,9,\n18,180,3,\n19,190,6,\n20,200,2,\n"
+  stdout = "cm,wt\n1,7\n2,2\n3,9\n4,4\n5,5\n6,8\n7,1\n8,6\n9,3\n10,9\n11,2\n"
+    + "12,7\n13,4\n14,8\n15,1\n16,5\n17,9\n18,3\n19,6\n20,2\n"
+  with_tool(() => {
+    expect run_command("--thin 0.8 --table", input: input)
+      == CommandResult { stdout, stderr: chance_warning("patchy", "wt", 5) }
+  })
+}
+
 test "--keep decides its columns first, in the order that they're first named" with scenarios {
   with_tool(() => {
     expect thinned_list("--thin 0.8 --keep a", chain)
