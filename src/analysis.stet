@@ -43,6 +43,11 @@ pub type Analysis {
   // The runs are this tree's clusters at this level.
   claim cutting.is_cut(@runs, @tree, @level)
   claim @matrix.size() == @names.size
+  claim if @fates is some(fates) {
+    fates.size == @names.size and every fate in fates {
+      if fate is :drop(stand_in) { stand_in < @names.size }
+    }
+  }
 
 pub fn analyze(dataset: Dataset, recipe: Recipe) -> Analysis {
   claim if succeeds { result.names == dataset.columns.map(column => column.name) }
@@ -196,11 +201,18 @@ pub fn Analysis.listing(self) -> Text {
   lines
 }
 
-// Why a column can't be scored even against itself, or none if it can.
+spec fn Analysis.is_dropped_on_few_rows(self, column: Size) -> Bool {
+  column < @names.size
+    and @fate(column) is some(:drop(stand_in))
+    and @matrix.pair(column, stand_in).shared_rows < 20
+}
+
+// Why a column can't be scored even against itself, or why its dropping is in doubt.
 pub fn Analysis.warning(self, column: Size) -> Text? {
   require column < @names.size
 
-  claim (result is none) == (@matrix.pair(column, column).score is :known(_))
+  claim (result is none)
+    == (@matrix.pair(column, column).score is :known(_) and not @is_dropped_on_few_rows(column))
 
   own = @matrix.pair(column, column)
   reason: Text = match own.score {

@@ -677,6 +677,49 @@ test "a column that's dropped on five rows gets a warning, and one on twenty doe
   })
 }
 
+// A column of a table of 24 rows, which has gaps in some of the first and the last.
+type GapCount = Int where 0 <= it <= 5
+data Stretch { gaps_above: GapCount, gaps_below: GapCount, step: RowNumber }
+
+fn Stretch.has_value(self, row: Int) -> Bool { @gaps_above <= row < 24 - @gaps_below }
+
+test "each result has one warning for each column that's dropped on under 20 shared rows" (
+  columns: [Stretch; 4],
+  tenths: Tenths,
+  is_first_skipped: Bool,
+  is_last_named: Bool,
+) with scenarios {
+  names: List<Text> = ["a", "b", "c", "d"]
+  rows = List.filled_by(24, row => row)
+  var input = "a,b,c,d\n", options = "--thin {F64(tenths) / 10.0}"
+  for row in rows {
+    cells: List<Text> =
+      columns.map(column => if column.has_value(row) { "{row * column.step % 29}" } else { "" })
+    input.add(cells.join(",") + "\n")
+  }
+
+  if is_first_skipped { options.add(" --skip a") }
+  if is_last_named and columns[3].gaps_above + columns[3].gaps_below <= 2 {
+    options.add(" --keep d")
+  }
+
+  with_tool(() => {
+    listed = run_command("{options} --list", input: input).stdout.lines()
+    var expected = ""
+    for fields in listed.map(line => line.split('\t').list()).sorted_by(fields => fields[1]) {
+      [_, name, "drop", stand_in, _, _] = fields else continue
+      pair = [name, stand_in].map(each => columns[names.find(each) else panic("it's a name")])
+      shared = rows.count(row => pair.all(column => column.has_value(row)))
+      if shared < 20 { expected.add(chance_warning(name, stand_in, shared)) }
+    }
+
+    for output in ["", "--list", "--table", "-o out"] {
+      result = run_command("{options} {output}", input: input)
+      expect result.exit_code == 0 and result.stderr == expected
+    }
+  })
+}
+
 test "--keep decides its columns first, in the order that they're first named" with scenarios {
   with_tool(() => {
     expect thinned_list("--thin 0.8 --keep a", chain)
