@@ -30,6 +30,7 @@ as a `--keep` that can't be carried out.
     and the picture show as dropped.
 13. `--thin` and `--keep` change no score, order or group.
 14. A column that I name with `--keep` is never dropped.
+15. No column is dropped on fewer than 20 shared rows without a warning.
 
 ## Other rules
 - Opposites go together: columns are clustered by the strength of their correlation, whatever its
@@ -85,6 +86,7 @@ as a `--keep` that can't be carried out.
   the earliest, and drops those twins. It repeats that until none is undecided.
 - Only one `--keep` is blamed for a refusal: the first whose column is unknown or skipped, or else
   the first that clashes with rule 10 or 11. Of its twins that are too full, the earliest is named.
+- Warnings about columns come in the table's order.
 - A stand-in is the column that dropped it, even if another kept column is a closer twin.
 - In the list, a stand-in is named as on its own line, and shared rows have no thousands separator.
 - The heading's "kept, of how many" doesn't count skipped columns.

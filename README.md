@@ -53,6 +53,11 @@ A tie goes to the fuller column, and then to the earlier. A column with no twin 
   text are yours, less blank lines, needless quotes and the spaces around a cell. Skipped columns
   stay, so `--skip` an id, or the outcome that you're going to model.
 
+On a few rows, unrelated columns can match by chance. So with any of the three, each dropped column
+that shares fewer than 20 rows with its stand-in gets one warning on standard error, which names both
+and gives those rows. It's still dropped, and the exit code is still 0. To keep such columns, give
+`--min-rows 20`.
+
 If just one column is left, the table has no separator to show, so a program that reads it, this one
 included, may split `1,5` at its comma.
 
@@ -96,6 +101,8 @@ Proved:
 - `--cut R` cuts the tree at R, and `--groups N` gives at least N groups or fails.
 - With `--thin`, no column is dropped without a stand-in that's kept, is its twin, and has at least
   nine tenths as many values. No two kept columns are twins. Both hold with `--keep` too.
+- There's a warning for each column that's dropped on fewer than 20 shared rows, and for each that
+  can't be scored, and for no other. What it says, and that it's printed, are only tested.
 - Thinning never drops a column that `--keep` names. If it refuses one because of a twin, the reason
   is true: both are named, or the named one has under nine tenths as many values. That every other
   `--keep` of an unskipped column is accepted is only tested.

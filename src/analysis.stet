@@ -201,6 +201,9 @@ pub fn Analysis.listing(self) -> Text {
   lines
 }
 
+// On fewer shared rows than this, unrelated columns often pass for twins.
+const telling_rows = 20
+
 spec fn Analysis.is_dropped_on_few_rows(self, column: Size) -> Bool {
   column < @names.size
     and @fate(column) is some(:drop(stand_in))
@@ -213,6 +216,14 @@ pub fn Analysis.warning(self, column: Size) -> Text? {
 
   claim (result is none)
     == (@matrix.pair(column, column).score is :known(_) and not @is_dropped_on_few_rows(column))
+
+  if @fate(column) is some(:drop(stand_in)) {
+    rows = @matrix.pair(column, stand_in).shared_rows
+    if rows < telling_rows {
+      return "column \"{@names[column]}\" is dropped for \"{@names[stand_in]}\" "
+        + "on only {rows} shared rows, so the match may be chance (see --min-rows)"
+    }
+  }
 
   own = @matrix.pair(column, column)
   reason: Text = match own.score {

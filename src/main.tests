@@ -569,7 +569,7 @@ test "--table keeps skipped columns, the separator and each cell's text" with sc
     stdout = "id;len, cm;wt;y\n007;1,50;3;1\n\"Lee; J\";2,0;NA;2\n\"say \"\"hi\"\"\";3,5;1;3\n"
       + "010;4,0;4;4\n011;5,5;-999;5\n012;6,0;2;6\n013;7,25;5;7\n014;8,0;1;8\n"
     expect run_command("t --thin 0.9 --table --skip id --skip y --decimal-comma --missing -999")
-      == CommandResult { stdout }
+      == CommandResult { stdout, stderr: chance_warning("len_mm", "len, cm", 7) }
   })
 }
 
@@ -577,7 +577,10 @@ test "--table adds no names with --no-header, and loses no empty row" with scena
   input = "1,1\n2,4\n,\n3,9\n4,16\n5,1000\n"
   with_tool(() => {
     expect run_command("--thin 1 --table --no-header --method spearman", input: input)
-      == CommandResult { stdout: "1\n2\n\"\"\n3\n4\n5\n" }
+      == CommandResult {
+        stdout: "1\n2\n\"\"\n3\n4\n5\n",
+        stderr: chance_warning("column 2", "column 1", 5),
+      }
   })
 }
 
@@ -613,10 +616,14 @@ test "--table has a list's warnings, refusals and rules for -o" with scenarios {
 
 test "a thinned table is saved, and replacing it takes --force" with scenarios {
   with_tool(() => {
-    expect run_command("in --thin 0.9 --table -o out") == CommandResult {}
+    expect run_command("in --thin 0.9 --table -o out") == CommandResult {
+      stderr: chance_warning("depth", "height", 6) + chance_warning("wet", "rain", 6),
+    }
+
     expect read_file("out") == "height,rain\n1,5\n2,1\n3,9\n4,2\n5,8\n6,3\n"
     expect run_command("in --thin 0 --table -o out") == not_a_picture("out")
-    expect run_command("in --thin 0 --table -o out --force") == CommandResult {}
+    stderr = ["rain", "depth", "wet"].map(name => chance_warning(name, "height", 6)).join("")
+    expect run_command("in --thin 0 --table -o out --force") == CommandResult { stderr }
     expect read_file("out") == "height\n1\n2\n3\n4\n5\n6\n"
   })
 }
@@ -753,11 +760,13 @@ test "--keep takes the names that --skip does" with scenarios {
     )
     stdout = "001;50.0;3\n002;59.0;1\n003;68.0;4\n004;77.0;1\n005;86.0;5\n006;95.0;2\n"
     expect run_command("t --thin 0.9 --table --no-header --skip 'column 1' --keep 'column 3'")
-      == CommandResult { stdout }
+      == CommandResult { stdout, stderr: chance_warning("column 2", "column 3", 6) }
 
     write_file("t", "x,x\n1,2\n2,4\n3,6\n")
-    expect run_command("t --thin 1 --table --min-rows 3 --keep 'x (column 2)'")
-      == CommandResult { stdout: "x\n2\n4\n6\n" }
+    expect run_command("t --thin 1 --table --min-rows 3 --keep 'x (column 2)'") == CommandResult {
+      stdout: "x\n2\n4\n6\n",
+      stderr: chance_warning("x (column 1)", "x (column 2)", 3),
+    }
   })
 }
 
