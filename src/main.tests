@@ -108,6 +108,24 @@ test "a table is read though its first two rows also split at a comma" with scen
   })
 }
 
+test "a tab after each comma loses no score, though the last column has a gap" with scenarios {
+  with_tool(() => {
+    expect run_command("--list", input: "a,\tb\n1,\t2\n2,\t4\n3,\t6\n4,\t8\n5,\t9\n6,\tNA\n")
+      == CommandResult { stdout: "1\ta\n1\tb\n" }
+  })
+}
+
+test "a tab after each comma loses no score, though the last column is text" with scenarios {
+  input = "a,\tb,\tsite\n1,\t2,\tnorth\n2,\t4,\tsouth\n3,\t6,\teast\n4,\t8,\twest\n5,\t9,\tnorth\n"
+  with_tool(() => {
+    expect run_command("--thin 0.8 --table --keep b", input: input) == CommandResult {
+      stdout: "b,site\n2,north\n4,south\n6,east\n8,west\n9,north\n",
+      stderr: chance_warning("a", "b", 5)
+        + "corrmap: column \"site\" has no numbers, so its pairs are unknown\n",
+    }
+  })
+}
+
 test "each failure has its message and exit code" with scenarios {
   with_tool(() => {
     expect run_command("") == refusal(1, "the table has no columns to compare")
