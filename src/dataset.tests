@@ -306,6 +306,44 @@ test "with no header, a table is read as if its columns' numbers stood above it"
   }
 }
 
+// What may stand between two cells, and after the last.
+table Padding   | between: Str | ending: Str {
+  after         | ",\t"        | "\n"
+  doubled       | ",\t\t"      | "\r\n"
+  with_space    | ", \t"       | "\n"
+  before        | "\t,"        | "\n"
+  around        | "\t,\t"      | "\n"
+  also_trailing | ",\t"        | "\t\n"
+}
+
+fn check_tabs_pad(lines: [Text], ending: Str, has_header: Bool) {
+  text = lines[if has_header { 0 } else { 1 }..].join(ending) + ending
+  dialect = Dialect { has_header }
+  expect outcome(text, dialect, 0) == outcome(text.replace("\t", " "), dialect, 0)
+}
+
+type Rows = List<[Entry; 3]> where it.size > 0
+
+fn padded_lines(rows: Rows, between: Str) -> List<Text> {
+  header: List<Text> = ["a{between}b{between}c"]
+  header + rows.map(row => row.map(entry => entry.text()).join(between))
+}
+
+test "tabs beside the commas give what spaces would" (rows: Rows, has_header: Bool) {
+  for padding in Padding.all {
+    check_tabs_pad(padded_lines(rows, padding.between), padding.ending, has_header)
+  }
+}
+
+test "a damaged table with a tab after each comma is refused as it is with spaces" (
+  rows: Rows,
+  has_header: Bool,
+) {
+  for damaged in ["1,\t2", "1,\t2,\t3,\t4", "1,\t1,200,\t3", "1,\t2,\tLee, J", "1,\t\"2,\t3"] {
+    check_tabs_pad(padded_lines(rows, ",\t") + [damaged], "\n", has_header)
+  }
+}
+
 test "no text makes the reader panic or hang" (text: Text) {
   _ = tasks.isolated(limits: tasks.Limits { cpu: :total(5s) }, () => refusal("a,b\n{text}"))
 }
