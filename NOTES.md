@@ -42,9 +42,12 @@ as a `--keep` that can't be carried out.
   `--missing` adds to these, and a number that it names matches by value.
 - Spaces around a cell, and blank lines, are ignored. A row of the wrong width is refused, and so is
   a quote inside an unquoted cell, or a line that ends in a lone CR.
-- If several separators fit the first 20 rows, the one that leaves the most numbers is taken. With
-  both `--no-header` and `--decimal-comma`, a cell that has a tab doesn't count as a number for that.
-  If those rows have no numbers, it's the first that fits of comma, semicolon, tab and bar.
+- If several separators fit the first 20 rows, the one that leaves the most numbers is taken. Either
+  decimal mark counts for that, but without `--decimal-comma`, `1,` and `,1` don't. With both
+  `--no-header` and `--decimal-comma`, a cell that has a tab doesn't. If those rows have no numbers,
+  it's the first that fits of comma, semicolon, tab and bar.
+- Without `--decimal-comma`, if every tab in the first 1,000 lines follows a comma, the separator is
+  chosen as if those tabs were spaces, even for a damaged table.
 - A column that mixes numbers with other text, infinities included, is refused, with the line.
 - With `--decimal-comma`, a cell that has a point isn't a number. `--missing` takes either mark, but
   a point before just three digits may separate thousands, so that matches only as it's spelled.

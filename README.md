@@ -16,6 +16,9 @@ The table is UTF-8, separated by commas, tabs, semicolons or bars. Its first row
 with a warning if they could be data. With `--no-header` that row is data, and the columns are
 "column 1", "column 2" and so on, for `--skip` and `--keep` too.
 
+A tab after each comma is padding, as a space would be. But with `--decimal-comma`, `1,` is a number,
+so such a table may be split at its tabs.
+
 Numbers are read to about 16 digits, so values that differ only after that count as equal. Times in
 nanoseconds that span under a few microseconds thus score too low, or "never vary". Subtract the
 first time from each before you give them.

@@ -158,9 +158,7 @@ fn could_be_data(header: [Text], drafts: [Draft], dialect: Dialect) -> Bool {
 
 // The first row names the columns, unless the dialect has no header.
 pub fn parse(text: Str, dialect: Dialect = Dialect {}) -> Dataset {
-  // With no header to tell them apart, "1,5" beside a tab and a gap would pass for 1 and a
-  // padded 5.
-  mark = separator.guess(text, can_tabs_pad: dialect.has_header or not dialect.decimal_comma)
+  mark = separator.guess(text, dialect)
 
   // Trimming copies the whole table, and few tables need it.
   parse_strictly(text, mark, dialect, was_trimmed: false) catch :malformed(_) {

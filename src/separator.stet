@@ -1,6 +1,7 @@
 // Works out which character separates a table's cells.
 import csv { Separator }
 import unicode
+import ./dataset { Dialect }
 
 const choices: List<Separator> = [',', ';', '\t', '|']
 const rows_to_judge = 20
@@ -39,23 +40,39 @@ fn are_split_evenly(rows: [List<Text>]) -> Bool {
   rows is [header, ..] and header.size > 1 and rows.all(row => row.size == header.size)
 }
 
-fn looks_like_number(cell: Str, can_tabs_pad: Bool) -> Bool {
-  if not can_tabs_pad and cell.has('\t') { return false }
-  unicode.trim(cell).replace(",", ".").to_float() is not none
+// This takes either decimal mark, so that a table isn't cut up for want of --decimal-comma.
+fn looks_like_number(cell: Str, dialect: Dialect) -> Bool {
+  trimmed = unicode.trim(cell)
+  is_doubtful = if dialect.decimal_comma {
+    // With no header to tell them apart, "1,5" beside a tab and a gap would pass for 1 and a
+    // padded 5.
+    not dialect.has_header and cell.has('\t')
+  } else {
+    // A comma at either end is a separator that was left on.
+    trimmed.starts_with(",") or trimmed.ends_with(",")
+  }
+
+  not is_doubtful and trimmed.replace(",", ".").to_float() is not none
 }
 
 // Several separators may split a table evenly, as with "height, cm;weight, kg" above "1,5;2,5". A
 // wrong one runs numbers together or cuts them short, so this takes the one that leaves the most
 // numbers, and then the longest.
-pub fn guess(text: Str, can_tabs_pad: Bool) -> Separator {
-  sample = first_lines(text)
+pub fn guess(text: Str, dialect: Dialect) -> Separator {
+  var sample = first_lines(text)
+
+  // Tabs that only pad the commas may still split a damaged table evenly.
+  if not dialect.decimal_comma and sample.count("\t") == sample.count(",\t") {
+    sample = sample.replace("\t", " ")
+  }
+
   var candidates = choices.filter(choice => are_split_evenly(first_rows(sample, choice)))
 
   // This one allows for uneven rows, so that a damaged table is refused at the right line.
   candidates.push(csv.guess_separator(sample))
   best = candidates.min_by(candidate => {
     rows = first_rows(sample, candidate)
-    numbers = rows.flat_map(row => row.filter(cell => looks_like_number(cell, can_tabs_pad)))
+    numbers = rows.flat_map(row => row.filter(cell => looks_like_number(cell, dialect)))
     (-numbers.size, -numbers.sum(number => number.size))
   })
 
