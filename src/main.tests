@@ -126,6 +126,21 @@ test "a tab after each comma loses no score, though the last column is text" wit
   })
 }
 
+test "a sound table is read though commas would split its lists into more numbers" with scenarios {
+  doses = "doses (mon, tue, wed, thu, fri)"
+  with_tool(() => {
+    write_file(
+      "d.tsv",
+      "x\ty\t{doses}\n1\t2\t1,2,3,4,5\n2\t4\t1,2,3,4\n3\t6\t2,3,4,5\n4\t8\t1,3,4,5\n"
+        + "5\t9\t1,2,3,4,5\n",
+    )
+    expect run_command("d.tsv --list") == CommandResult {
+      stdout: "1\tx\n1\ty\n-\t{doses}\n",
+      stderr: "corrmap: column \"{doses}\" has no numbers, so its pairs are unknown\n",
+    }
+  })
+}
+
 test "each failure has its message and exit code" with scenarios {
   with_tool(() => {
     expect run_command("") == refusal(1, "the table has no columns to compare")
