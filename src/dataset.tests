@@ -136,6 +136,23 @@ test "a damaged table isn't read by another separator that happens to fit" {
   expect refusal("a,b,x|y\n1,2,p|q\n3,p|q\n") == "line 3 has 2 cells, but the header has 3"
 }
 
+test "a separator that fits has to leave numbers in two columns to beat one that doesn't" {
+  // Bars fit each of these, but a name is no number, and nor is the other decimal mark.
+  (names, cell, decimal_comma) = each(
+    ("x|y|z", "p|q|1", false),
+    ("x|1|2", "p|q|r", false),
+    ("x|y|z", "p|1,5|1", false),
+    ("x|y|z", "p|1.5|1", true),
+  )
+  text = "a;b;c;d;{names}\n1;2;3;4;{cell}\n5;6;7;{cell}\n"
+  expect refusal(text, Dialect { decimal_comma }) == "line 3 has 4 cells, but the header has 5"
+}
+
+test "a table that's damaged below its first 20 rows is refused at that line, despite its lists" {
+  text = "x\ty\ta, b, c, d, e, f\n" + "1\t2\t1,2,3,4,5\n".repeat(19) + "1\t1,2,3,4,5\n"
+  expect refusal(text) == "line 21 has 2 cells, but the header has 3"
+}
+
 type Entry = whole(i8) | padded(i8) | gap(Spelling) | word
 type Spelling = Int where 0 <= it < 10
 
@@ -232,6 +249,48 @@ test "a table is read as it was written, whatever other separators its cells hol
     bare = rows[1..].map(row => export_row(row, separator) + ending).join("")
     expect parse(bare, Dialect { decimal_comma, has_header: false }).columns
       == List.filled_by(3, at => Column { name: "column {at + 1}", values: expected[at] })
+  }
+}
+
+type ListSize = Int where 3 <= it <= 7
+data Visit { x: i8, y: i8?, list_size: ListSize }
+type Visits = List<Visit> where it.size <= 17
+
+test "a table with two columns of numbers is read, whatever uneven lists a third has" (
+  name_size: ListSize,
+  others: Visits,
+  lists_at: Place,
+  has_space: Bool,
+  has_header: Bool,
+  decimal_comma: Bool,
+) {
+  // These two make sure that the lists are uneven, and that y has a number.
+  first: List<Visit> = [Visit { x: 1, y: 2, list_size: 6 }, Visit { x: 2, y: 4, list_size: 5 }]
+  visits = first + others
+  var expected: List<List<Number?>> = [
+    visits.map(visit => F64(visit.x)),
+    visits.map(visit => visit.y.map(y => F64(y))),
+  ]
+
+  expected.insert(lists_at, List.filled(visits.size, none))
+  for separator in Mark.all {
+    for inner in Mark.all.filter(mark => mark != separator) {
+      between = if has_space { "{inner.text} " } else { "{inner.text}" }
+      var rows = List<List<Text>>()
+      if has_header {
+        rows.push(["x", "y", List.filled(name_size, "day").join(between)])
+      }
+
+      for visit in visits {
+        list = List.filled_by(visit.list_size, at => "{at}").join(between)
+        rows.push(["{visit.x}", visit.y.map(y => "{y}") else "NA", list])
+      }
+
+      for edit row in rows { row.insert(lists_at, row.remove(2)) }
+      text = rows.map(row => row.join(separator.text)).join("\n")
+      columns = parse(text, Dialect { has_header, decimal_comma }).columns
+      expect columns.map(column => column.values) == expected
+    }
   }
 }
 
