@@ -46,6 +46,8 @@ as a `--keep` that can't be carried out.
   decimal mark counts for that, but without `--decimal-comma`, `1,` and `,1` don't. With both
   `--no-header` and `--decimal-comma`, a cell that has a tab doesn't. If those rows have no numbers,
   it's the first that fits of comma, semicolon, tab and bar.
+- For a separator to leave numbers in two columns, each needs one below any header, with the decimal
+  mark that was asked for. `--skip` and `--missing` have no say in that.
 - Without `--decimal-comma`, if every tab in the first 1,000 lines follows a comma, the separator is
   chosen as if those tabs were spaces, even for a damaged table.
 - A column that mixes numbers with other text, infinities included, is refused, with the line.

@@ -16,9 +16,6 @@ The table is UTF-8, separated by commas, tabs, semicolons or bars. Its first row
 with a warning if they could be data. With `--no-header` that row is data, and the columns are
 "column 1", "column 2" and so on, for `--skip` and `--keep` too.
 
-A tab after each comma is padding, as a space would be. But with `--decimal-comma`, `1,` is a number,
-so such a table may be split at its tabs.
-
 Numbers are read to about 16 digits, so values that differ only after that count as equal. Times in
 nanoseconds that span under a few microseconds thus score too low, or "never vary". Subtract the
 first time from each before you give them.
@@ -37,6 +34,23 @@ Any other file, such as a logo, a list, a table or one that can't be read, takes
 won't replace the file that you give as the table, or one with the table's first or last line. But if
 a pipe changes both of those lines, as `cut` does, `--force` can overwrite your table. Nothing guards
 a file that the shell itself writes to, as with `> FILE` or `>> FILE`.
+
+## How the separator is guessed
+It's judged on the first 20 rows, and there's no option to name it. One that splits those rows evenly,
+and leaves numbers in two or more columns, beats any that doesn't split them evenly. Otherwise, the
+one that leaves the most numbers is taken. A tab after each comma is padding, as a space would be.
+
+The guess can be wrong:
+- A damaged table is split at another separator, and may be accepted, if that one splits those rows
+  evenly and leaves numbers in two columns, as a list like `1|2|3|4` in every row does.
+- A sound table with uneven lists like `1,2,3` may be refused for a row's width, if those rows have
+  numbers in fewer than two columns.
+- If two separators both fit, the wrong one may leave more numbers. It can change values with no
+  warning: with `--decimal-comma`, one column of `1,5` and `2,5` named `len, cm` is read as two.
+- With `--decimal-comma`, `1,` is a number, so a table with a tab after each comma may be split at
+  its tabs.
+
+If a sound table is misread, put quotes around the names and cells that hold another separator.
 
 ## Thinning a table
 `--thin R`, with R from 0 to 1, says which columns to keep. It changes no score, order or group.
@@ -131,7 +145,7 @@ Checked on every run, with a crash if it's false:
 - Every column has a value or a gap for each row.
 
 Only tested:
-- The choice of the separator, which is a guess if several fit.
+- The choice of the separator, which is a guess.
 - That `--no-header` gives what a header of "column 1", "column 2" and so on would, and when a first
   row gets its warning.
 - Reading the table, and refusing a value that can't be read.

@@ -66,7 +66,7 @@ fn Dialect.parse_cell(self, cell: Str) -> Cell {
   if usual_gaps.any(spelling => spelling.equals_no_case_ascii(cell)) { :gap } else { :other }
 }
 
-fn Dialect.parse_number(self, cell: Str) -> F64? {
+pub fn Dialect.parse_number(self, cell: Str) -> F64? {
   if not @decimal_comma { return cell.to_float() }
 
   // Beside decimal commas, a point separates thousands, so 1.500 mustn't be read as 1.5.

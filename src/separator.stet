@@ -55,6 +55,14 @@ fn looks_like_number(cell: Str, dialect: Dialect) -> Bool {
   not is_doubtful and trimmed.replace(",", ".").to_float() is not none
 }
 
+// How many columns have a number that the reader would take, in rows that are split evenly.
+fn columns_with_numbers(rows: [List<Text>], dialect: Dialect) -> Int {
+  body = if dialect.has_header { rows[1..] } else { rows }
+  List.filled_by(rows[0].size, at => at).count(at => {
+    body.any(row => dialect.parse_number(unicode.trim(row[at])) is not none)
+  })
+}
+
 // Several separators may split a table evenly, as with "height, cm;weight, kg" above "1,5;2,5". A
 // wrong one runs numbers together or cuts them short, so this takes the one that leaves the most
 // numbers, and then the longest.
@@ -68,8 +76,12 @@ pub fn guess(text: Str, dialect: Dialect) -> Separator {
 
   var candidates = choices.filter(choice => are_split_evenly(first_rows(sample, choice)))
 
-  // This one allows for uneven rows, so that a damaged table is refused at the right line.
-  candidates.push(csv.guess_separator(sample))
+  // If none of those leaves a pair to score, the table may be damaged. The library allows for
+  // uneven rows, so that it's refused at the right line.
+  if candidates.all(candidate => columns_with_numbers(first_rows(sample, candidate), dialect) < 2) {
+    candidates.push(csv.guess_separator(sample))
+  }
+
   best = candidates.min_by(candidate => {
     rows = first_rows(sample, candidate)
     numbers = rows.flat_map(row => row.filter(cell => looks_like_number(cell, dialect)))
