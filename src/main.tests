@@ -76,6 +76,26 @@ test "options change the groups" with scenarios {
   })
 }
 
+fn cut_label(svg: Str) -> Text { viewer.only(Page(svg).all("cut", "text")).text }
+
+test "the cut's label has a third decimal where two would give other groups" with scenarios {
+  input = "a,b,c,d\n4,5,1,7\n2,9,1,4\n5,4,6,6\n6,3,9,6\n2,2,7,6\n3,6,4,6\n"
+  with_tool(() => {
+    write_file("p.svg", saved_picture)
+    expect run_command("-o p.svg", input: input) == CommandResult {}
+    expect cut_label(read_file("p.svg") else "") == "cut at 0.454"
+    expect run_command("--list --cut 0.454", input: input) == run_command("--list", input: input)
+  })
+}
+
+test "a negative label can be given as --cut just as it's written" with scenarios {
+  with_tool(() => {
+    drawn = run_command("in --signed --cut -0.5")
+    expect cut_label(drawn.stdout) == "cut at −0.50"
+    expect run_command("in --signed --cut −0.50") == drawn
+  })
+}
+
 test "columns that can't be scored are kept, and each gets a warning" with scenarios {
   with_tool(() => {
     result = run_command(
