@@ -88,6 +88,49 @@ test "the cut's label has a third decimal where two would give other groups" wit
   })
 }
 
+type ForkNumber = Int where 0 <= it <= 4
+type Nudge = Int where -3 <= it <= 3
+type Zeros = Int where 0 <= it <= 4
+
+// A cut that's asked for lies near a fork, since rounding can only carry it across one of those.
+type Choice = automatic | groups(RowNumber) | near(ForkNumber, Nudge, Zeros)
+
+fn Choice.option(self, sheet: Sheet) -> Text {
+  match self {
+    :automatic => ""
+    :groups(count) => "--groups {count.ceil_div(3)}"
+    :near(fork, nudge, zeros) => {
+      heights = samples.clusters_of(sheet.draw().found.tree).map(cluster => cluster.0)
+      height = (heights.get(fork) else 0) + nudge * Int(10).pow(zeros)
+      "--cut {distance.similarity(height.clamp(0, sheet.likeness.farthest())).to_fixed(6)}"
+    }
+  }
+}
+
+test "the cut's label, given as --cut, gives the picture's groups, and no shorter rounding does" (
+  sheet: Sheet,
+  choice: Choice,
+) with scenarios {
+  (scoring, cut) = (sheet_options(sheet, [false; 5]), choice.option(sheet))
+  with_tool(() => {
+    write_file("t", sheet.csv())
+    listed = run_command("t {scoring} {cut} --list")
+    if choice is :groups(_) and listed.stderr.starts_with("corrmap: no cut of the tree") { return }
+
+    label = cut_label(run_command("t {scoring} {cut}").stdout)
+    number = label.trim_prefix("cut at ")
+    expect listed.exit_code == 0 and run_command("t {scoring} --cut {number} --list") == listed
+
+    places = (number.cut('.').1 else "").size
+    expect places >= 2
+    for fewer in 2..places {
+      // The label doesn't show which way a line that's near a half would be rounded.
+      either_way = [-1e-9, 1e-9].map(nudge => (viewer.to_number(number) + nudge).to_fixed(fewer))
+      expect either_way.any(shorter => run_command("t {scoring} --cut {shorter} --list") != listed)
+    }
+  })
+}
+
 test "a negative label can be given as --cut just as it's written" with scenarios {
   with_tool(() => {
     drawn = run_command("in --signed --cut -0.5")
