@@ -3,7 +3,7 @@ import cli
 import io
 import system
 import ./analysis { Cut, NoColumnToKeep, Recipe }
-import ./correlation { Correlation, Method, MinRows }
+import ./correlation { Method, MinRows }
 import ./cutting { TooFewGroups }
 import ./dataset { Dialect }
 import ./distance { Likeness }
@@ -39,6 +39,18 @@ claim before io.save_or_print(output, _) {
 
 type GroupCount = Int where it >= 1
 
+// A number that may have been copied from the picture, whose minus sign isn't a hyphen.
+data Copied { number: F64 }
+
+Copied is Shown {
+  fn text(self) -> Text { "{@number}" }
+}
+
+Copied is FromText {
+  misfit = "has to be a number, such as 0.5 or 1e-8"
+  fn read(text: Str) -> Copied? { Copied { number: try text.replace("−", "-").to_float() } }
+}
+
 // Draws a table's correlations as an SVG heat map, with related columns in blocks beside a tree.
 data Options {
   file: cli.FileOrDash?,  // a CSV or TSV table (default: standard input)
@@ -51,7 +63,7 @@ data Options {
   signed: Bool,  // keep columns that move in opposite directions apart
   min_rows: MinRows = 5,  // a pair that shares fewer rows is unknown
   groups: GroupCount?,  // cut the tree where it has at least N groups
-  cut: Correlation?,  // cut the tree at a mean correlation of R
+  cut: Copied?,  // cut the tree at a mean correlation of R (-1.0 to 1.0)
   thin: Threshold?,  // say which columns to keep, and drop their twins at a strength of R or more
   keep: List<Text>,  // have --thin keep this column, and drop its twins
   no_header: Bool,  // read the first row as data, and name the columns "column 1" and so on
@@ -59,8 +71,9 @@ data Options {
   missing: List<Text>,  // read this text as a gap, as in --missing -999
   decimal_comma: Bool,  // read 1,5 as one and a half
 }
-  where groups is none or cut is none, "--groups and --cut can't be used together",
-    signed or (cut else 0.0) >= 0.0, "a negative --cut needs --signed",
+  where -1.0 <= (cut?.number else 0.0) <= 1.0, "--cut must be -1.0 to 1.0",
+    groups is none or cut is none, "--groups and --cut can't be used together",
+    signed or (cut?.number else 0.0) >= 0.0, "a negative --cut needs --signed",
     not table or thin is not none, "--table needs --thin",
     keep.is_empty() or thin is not none, "--keep needs --thin",
     not (table and list), "--table and --list can't be used together"
@@ -88,7 +101,7 @@ fn Options.dialect(self) -> Dialect {
 fn Options.recipe(self) -> Recipe {
   cut: Cut = match (@groups, @cut) {
     (some(count), _) => :groups(count)
-    (none, some(r)) => :at(r)
+    (none, some(r)) => :at(r.number)
     (none, none) => :automatic
   }
 
