@@ -31,6 +31,8 @@ as a `--keep` that can't be carried out.
 13. `--thin` and `--keep` change no score, order or group.
 14. A column that I name with `--keep` is never dropped.
 15. No column is dropped on fewer than 20 shared rows without a warning.
+16. The number in the cut's label, given as `--cut` with the same table and scoring, gives the groups
+    in the picture.
 
 ## Other rules
 - Opposites go together: columns are clustered by the strength of their correlation, whatever its
@@ -74,8 +76,9 @@ as a `--keep` that can't be carried out.
 - `--cut R` keeps a fork at exactly R. Any other cut is drawn halfway between the forks around it.
 - In the automatic cut, a column that's alone has a silhouette of 0. One with no other cluster to be
   compared with has a quarter of its mean correlation with its own, so one tight group stays whole.
-- Cells show their scores if there are at most 30 columns. Scores and the cut's label are rounded to
-  two decimals.
+- Cells show their scores if there are at most 30 columns. Scores are rounded to two decimals.
+- The cut's label is its line's correlation, rounded, even if `--cut` gave that. It never needs more
+  than six decimals. A half is rounded up if rounding it down would give other groups.
 - `-o` refuses any file that has the table's first or last line, even a copy or another table with
   the same header. That refusal comes before the one that `--force` lifts.
 - An empty file is replaced even if it can't be read. If a disk error stops the search for the

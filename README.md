@@ -97,6 +97,9 @@ A `--keep` is refused, with exit code 1 and no result, if:
 4. **Cut.** It picks the cut with the best mean silhouette, among those that join nothing at a mean
    correlation below 0.3. To choose for yourself, give `--groups N` or `--cut R`.
 
+The cut's label has two decimals, or the fewest more with which `--cut` gives the groups that are
+shown, for the same table and scoring. `--cut` takes the picture's minus sign, so you can copy it.
+
 On four cores, 80 columns of 200,000 rows take 3 s, or 15 s by Spearman's method. Time grows with the
 cube of the columns: 1,000 take 3 s and make a 130 MB picture, and 2,500 take 50 s and 2 GB of memory.
 `--table` adds about a second to those 200,000 rows.
@@ -143,6 +146,7 @@ Those rules have two gaps:
 Checked on every run, with a crash if it's false:
 - No fork is lower than one inside it. The proofs about the cut and the layout rely on this.
 - Every column has a value or a gap for each row.
+- The number in the cut's label, read as `--cut` would read it, gives the groups in the picture.
 
 Only tested:
 - The choice of the separator, which is a guess.

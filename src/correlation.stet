@@ -365,8 +365,11 @@ pub proof fn pair_is_symmetric(matrix: Matrix, a: Size, b: Size) {
   claim identical(matrix.pair(a, b), matrix.pair(b, a))
 }
 
-// Writes a score with two decimals, and no sign on one that rounds to zero.
-pub fn score_text(r: Correlation) -> Text {
-  digits = r.abs().to_fixed(2)
-  if r < 0.0 and digits != "0.00" { "−{digits}" } else { digits }
+// Writes a score, with no sign on one that rounds to zero.
+pub fn score_text(r: Correlation, places: Int = 2) -> Text {
+  digits = r.abs().to_fixed(places)
+  if r < 0.0 and digits.to_float() != 0.0 { "−{digits}" } else { digits }
 }
+
+// Reads a number as the picture writes it, or with a hyphen for its minus sign.
+pub fn read_score(text: Str) -> F64? { text.replace("−", "-").to_float() }

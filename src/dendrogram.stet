@@ -2,7 +2,8 @@
 import markup
 import ./analysis { Analysis, Group, group_at }
 import ./branches { Arm, Bracket, steps_per_leaf }
-import ./correlation { score_text }
+import ./correlation { read_score, score_text }
+import ./cutting
 import ./distance { Distance, Height, Likeness, unknown_height }
 import ./frame { Frame }
 import ./palette
@@ -67,12 +68,27 @@ fn cut_height(brackets: [Bracket], found: Analysis) -> Distance {
   (found.level + min(above else unknown_height, found.recipe.likeness.farthest())) / 2
 }
 
-fn cut_line(height: Distance, likeness: Likeness, frame: Frame) -> Html {
-  x = x_of(height, likeness)
+// The line's correlation, rounded to the fewest decimals, from two, with which --cut gives the same
+// groups.
+fn cut_label(height: Distance, found: Analysis) -> Text {
+  r = distance.similarity(height)
+  for places in 2..=6 {
+    // A half that's rounded down may land on the next fork, so it's also tried rounded up.
+    for label in [r, min(r + 1e-9, 1.0)].map(near => score_text(near, places)) {
+      level = found.recipe.likeness.distance(read_score(label) else panic("a label is a number"))
+      if cutting.cut(found.tree, level) == found.runs { return label }
+    }
+  }
+
+  panic("six decimals give the line's own height")
+}
+
+fn cut_line(height: Distance, found: Analysis, frame: Frame) -> Html {
+  x = x_of(height, found.recipe.likeness)
   """
     <g id="cut" font-size="10" text-anchor="middle" fill="#555">
     <line x1="{x}" x2="{x}" y1="-4" y2="{frame.side + 8}" stroke="#555" stroke-dasharray="5 4"/>
-    <text x="{x}" y="-8">cut at {score_text(distance.similarity(height))}</text>
+    <text x="{x}" y="-8">cut at {cut_label(height, found)}</text>
     </g>
 
     """
@@ -83,7 +99,7 @@ pub fn draw(found: Analysis, groups: [Group], frame: Frame) -> Html {
   brackets = branches.lay_out(found.tree)
   paths: List<Html> = brackets.map(bracket => path(bracket, found, groups, frame))
   """
-    {axis(likeness, frame)}{cut_line(cut_height(brackets, found), likeness, frame)}
+    {axis(likeness, frame)}{cut_line(cut_height(brackets, found), found, frame)}
     <g id="tree" fill="none" stroke-width="1.4">
     {paths}</g>
 

@@ -48,7 +48,7 @@ Copied is Shown {
 
 Copied is FromText {
   misfit = "has to be a number, such as 0.5 or 1e-8"
-  fn read(text: Str) -> Copied? { Copied { number: try text.replace("−", "-").to_float() } }
+  fn read(text: Str) -> Copied? { Copied { number: try correlation.read_score(text) } }
 }
 
 // Draws a table's correlations as an SVG heat map, with related columns in blocks beside a tree.

@@ -200,6 +200,16 @@ test "the picture has room for long names, and for a long title" {
   check_visible(Page(svg(draw("a\n1\n").found, title: words)))
 }
 
+test "a long label of a cut can be seen, at either end of the axis" {
+  (csv, r, label) = each(
+    ("a,b\n1,3\n2,2\n3,1\n", -0.999999, "cut at −0.999999"),
+    ("a,b\n0,0\n100,101\n200,200\n", 0.99998, "cut at 0.99998"),
+  )
+  page = draw(csv, Recipe { likeness: :signed, min_rows: 3, cut: :at(r) }).page
+  expect only(page.all("cut", "text")).text == label
+  check_visible(page)
+}
+
 test "a name of wide Cyrillic letters isn't cut off" {
   check_visible(draw("{"Щ".repeat(30)},b\n1,2\n").page)
 }
