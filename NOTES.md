@@ -1,13 +1,7 @@
 # Notes
 
 ## Open questions
-The ticket for `--keep` says that a named column is kept, and stands in for its undecided twins. In
-two cases that would break a rule below, which the ticket doesn't lift. Both are refused with exit 1,
-as a `--keep` that can't be carried out.
-- **May two named columns be twins?** Keeping both breaks rule 11, and dropping one breaks rule 14.
-- **May a named column have under nine tenths as many values as an undecided twin?** Dropping that
-  twin breaks rule 10, and keeping it breaks rule 11. No other stand-in is sought for it, but one
-  that's named earlier does take it.
+None.
 
 ## Rules that must always hold
 1. Each of my columns appears exactly once in the picture and in the list.
@@ -19,8 +13,8 @@ as a `--keep` that can't be carried out.
 6. A value that can't be read is never dropped in silence.
 7. Without `--force`, `-o` never changes a file that it finds to hold anything but one of this
    program's pictures, however my table arrives.
-8. Even with `--force`, `-o` never overwrites my table's own file, or one that's found to have its
-   first or last line.
+8. Even with `--force`, `-o` never overwrites a file that it finds to be the one that I named or
+   redirected as my table, or to have that table's first or last line.
 9. With `--no-header`, I get just the result that I'd get by putting the names "column 1", "column 2"
    and so on above my table, split at the same separator. But the thinned table gets no names.
 10. No column is dropped without a stand-in that's kept, is its twin, and has at least nine tenths
@@ -38,12 +32,14 @@ as a `--keep` that can't be carried out.
 - Opposites go together: columns are clustered by the strength of their correlation, whatever its
   sign, unless `--signed` is given.
 - A pair has too few shared rows if it has under 5, or under `--min-rows`.
+- An empty column stays, and costs as much time as any other.
 - A column of text, such as an id, stays, and all of its pairs are unknown. Only `--skip` leaves it
   out.
 - A gap is an empty cell, or NA, N/A, #N/A, NaN, null, None, ?, - or a point, in either case.
   `--missing` adds to these, and a number that it names matches by value.
 - Spaces around a cell, and blank lines, are ignored. A row of the wrong width is refused, and so is
   a quote inside an unquoted cell, or a line that ends in a lone CR.
+- There's no option to name the separator.
 - If several separators fit the first 20 rows, the one that leaves the most numbers is taken. Either
   decimal mark counts for that, but without `--decimal-comma`, `1,` and `,1` don't. With both
   `--no-header` and `--decimal-comma`, a cell that has a tab doesn't. If those rows have no numbers,
@@ -75,12 +71,15 @@ as a `--keep` that can't be carried out.
   If there's no such cut, it fails and says how many there can be.
 - `--cut R` keeps a fork at exactly R. Any other cut is drawn halfway between the forks around it.
 - In the automatic cut, a column that's alone has a silhouette of 0. One with no other cluster to be
-  compared with has a quarter of its mean correlation with its own, so one tight group stays whole.
+  compared with has a quarter of its mean correlation with its own, so a tight group can stay whole.
+  But if all columns are closely related and two are copies, it may group just those two.
 - Cells show their scores if there are at most 30 columns. Scores are rounded to two decimals.
 - The cut's label is its line's correlation, rounded, even if `--cut` gave that. It never needs more
   than six decimals. A half is rounded up if rounding it down would give other groups.
 - `-o` refuses any file that has the table's first or last line, even a copy or another table with
   the same header. That refusal comes before the one that `--force` lifts.
+- `-o` is checked once, before the scores are worked out. With `--force`, it can overwrite a table
+  that's piped in with its first and last lines changed.
 - An empty file is replaced even if it can't be read. If a disk error stops the search for the
   table's lines, `--force` saves nothing, and the exit code is 3.
 - `-o /dev/stdout` is a link like any other, so after `>> FILE` it's FILE that's judged.
@@ -88,7 +87,11 @@ as a `--keep` that can't be carried out.
   itself, with `--signed`), and they share at least half as many rows as the emptier one has values.
   R is rounded to millionths, as the scores are, and the heading gives it so.
 - The columns that `--keep` names are decided first, in the order of their first naming. Each is
-  kept, and its undecided twins are dropped. It takes the names that `--skip` does.
+  kept, and its undecided twins are dropped. It takes the names that `--skip` does. Both match a name
+  as it's spelled, not as it looks.
+- `--keep` is refused, with exit 1, for two named twins, and for a named column with under nine tenths
+  as many values as an undecided twin. No other stand-in is sought for that twin, but one that's named
+  earlier does take it.
 - `--thin` then looks at the undecided columns with at least nine tenths as many values as the
   fullest undecided one. It keeps the one with the most undecided twins, then the most values, then
   the earliest, and drops those twins. It repeats that until none is undecided.

@@ -14,7 +14,8 @@ and hovering over a cell in a browser shows its score and how many rows that cam
 
 The table is UTF-8, separated by commas, tabs, semicolons or bars. Its first row gives the names,
 with a warning if they could be data. With `--no-header` that row is data, and the columns are
-"column 1", "column 2" and so on, for `--skip` and `--keep` too.
+"column 1", "column 2" and so on, for `--skip` and `--keep` too. Those two match a name as it's
+spelled, not as it looks, so a plain space doesn't match a no-break one.
 
 Numbers are read to about 16 digits, so values that differ only after that count as equal. Times in
 nanoseconds that span under a few microseconds thus score too low, or "never vary". Subtract the
@@ -34,6 +35,9 @@ Any other file, such as a logo, a list, a table or one that can't be read, takes
 won't replace the file that you give as the table, or one with the table's first or last line. But if
 a pipe changes both of those lines, as `cut` does, `--force` can overwrite your table. Nothing guards
 a file that the shell itself writes to, as with `> FILE` or `>> FILE`.
+
+`-o` is checked once, before the scores are worked out. A file that's put there after that is
+overwritten.
 
 ## How the separator is guessed
 It's judged on the first 20 rows, and there's no option to name it. One that splits those rows evenly,
@@ -97,12 +101,16 @@ A `--keep` is refused, with exit code 1 and no result, if:
 4. **Cut.** It picks the cut with the best mean silhouette, among those that join nothing at a mean
    correlation below 0.3. To choose for yourself, give `--groups N` or `--cut R`.
 
+If all columns are closely related and two are copies, the automatic cut may group just those two.
+`--cut` is the way out.
+
 The cut's label has two decimals, or the fewest more with which `--cut` gives the groups that are
 shown, for the same table and scoring. `--cut` takes the picture's minus sign, so you can copy it.
 
 On four cores, 80 columns of 200,000 rows take 3 s, or 15 s by Spearman's method. Time grows with the
 cube of the columns: 1,000 take 3 s and make a 130 MB picture, and 2,500 take 50 s and 2 GB of memory.
-`--table` adds about a second to those 200,000 rows.
+`--table` adds about a second to those 200,000 rows. Empty columns cost as much time as others, so
+remove any that a spreadsheet has padded your table with.
 
 ## What's proved, and what's tested
 The proofs cover what's worked out from your numbers, and the checks before a save. Reading the table
@@ -140,8 +148,7 @@ Proved:
 Those rules have two gaps:
 - The arithmetic is only tested. That's the formula for r, and the step that makes it |r| (or leaves
   it, with `--signed`) and rounds it to millionths. Clusters, `--cut` and twins all rely on both.
-- `-o` is checked before the scores are worked out, and not again. A file that's put there while the
-  command runs is overwritten.
+- They cover what `-o` found at its one check, and not a file that's put there later.
 
 Checked on every run, with a crash if it's false:
 - No fork is lower than one inside it. The proofs about the cut and the layout rely on this.

@@ -76,6 +76,15 @@ test "options change the groups" with scenarios {
   })
 }
 
+test "the automatic cut may group just two copies, and --cut takes in their near match"
+    with scenarios {
+  input = "cm,mm,tape\n10,100,10\n20,200,21\n30,300,30\n40,400,39\n50,500,50\n"
+  with_tool(() => {
+    write_file("in", input)
+    expect group_labels("") == "-11" and group_labels("--cut 0.99") == "111"
+  })
+}
+
 fn cut_label(svg: Str) -> Text { viewer.only(Page(svg).all("cut", "text")).text }
 
 test "the cut's label has a third decimal where two would give other groups" with scenarios {
@@ -875,6 +884,12 @@ test "a --keep that can't be carried out says why, and nothing is printed or sav
         "--skip plot_id --keep plot_id",
         "plot_id,x,y\n1,1,2\n2,2,1\n3,3,4\n4,4,3\n5,5,5\n",
         `can't keep "plot_id": it's skipped`,
+      ),
+      ("--keep a --keep b", without_ids, `can't keep both "a" and "b": they're twins`),
+      (
+        "--keep a",
+        "a,b\n1,1\n2,2\n3,3\n4,4\n5,5\n,6\n",
+        `can't keep "a" in place of its twin "b": it has under nine tenths as many values`,
       ),
       ("--skip a --keep c --keep b", chain, `can't keep both "c" and "b": they're twins`),
       (
