@@ -46,7 +46,8 @@ one that leaves the most numbers is taken. A tab after each comma is padding, as
 
 The guess can be wrong:
 - A damaged table is split at another separator, and may be accepted, if that one splits those rows
-  evenly and leaves numbers in two columns, as a list like `1|2|3|4` in every row does.
+  evenly and leaves numbers in two columns, as a list like `1|2|3|4` in every row does. With no
+  header, so can the decimal commas in `1,5;2,5`.
 - A sound table with uneven lists like `1,2,3` may be refused for a row's width, if those rows have
   numbers in fewer than two columns.
 - If two separators both fit, the wrong one may leave more numbers. It can change values with no

@@ -105,3 +105,18 @@ assert [fields[1] for fields in relisted if fields[2] == "keep"] == named
 for _, name, _, stand_in, _, _ in relisted:
     if name not in named:
         assert stand_in in named and abs(pearson(shared(name, stand_in))) >= 0.7
+
+# The cut's label gives the groups that were drawn.
+label = parts["cut"][1].text.removeprefix("cut at ")
+assert [line.split("\t") for line in thinned("--list", "--cut", label).splitlines()] == lines
+
+# A copy of six values is dropped with a warning, and the 72 well-matched columns get none.
+with open("patchy.csv", "w") as file:
+    filled = [at for at, row in enumerate(rows) if at > 0 and row[0]][:6]
+    for at, row in enumerate(rows):
+        print(*row, "patchy" if at == 0 else row[0] if at in filled else "", sep=",", file=file)
+command = [os.environ["PROGRAM"], "patchy.csv", "--thin", "0.7", "--table"]
+result = subprocess.run(command, check=True, capture_output=True, text=True)
+[warning] = result.stderr.splitlines()
+assert warning.startswith('corrmap: column "patchy" is dropped for'), warning
+assert "patchy" not in result.stdout

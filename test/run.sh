@@ -59,6 +59,16 @@ for place in in link twin; do
 done
 diff original in
 
+# A picture is known for one even under a very long title, and another SVG isn't.
+expect_exit 0 "$PROGRAM" in --title "$(printf '%0100000d' 0 | tr 0 '"')" -o picture.svg
+expect_exit 0 "$PROGRAM" in -o picture.svg
+echo '<svg xmlns="http://www.w3.org/2000/svg" width="64" height="64">' > poster.svg
+{ cat picture.svg; echo '</svg>'; } >> poster.svg
+cp poster.svg poster.copy
+expect_exit 2 "$PROGRAM" in -o poster.svg
+expect_text err "isn't an earlier picture (use --force"
+diff poster.copy poster.svg
+
 # A device or a pipe needs no forcing, and isn't read first.
 expect_exit 0 "$PROGRAM" in -o /dev/null
 "$PROGRAM" in --list -o /dev/stdout | diff expected -
