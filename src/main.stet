@@ -20,13 +20,15 @@ claim before io.save_or_print(path, _) {
   }
 }
 
-// Whether the place was seen to have nothing to lose, or to be one of this program's pictures.
+// Whether the place was seen to have nothing to lose, or to begin as this program's pictures do.
 spec fn is_replaceable(path: Path) -> Bool {
   (any io.stat(named) returned found {
     named == path and not (found is some(file) and file.kind is :file and file.size > 0)
   })
     or every contents: List<u8> {
-      if io.holds(path.display(), contents) { picture.is_own(contents) }
+      if io.holds(path.display(), contents) {
+        any size in 0..=contents.size { picture.is_own(contents[..size]) }
+      }
     }
 }
 
@@ -154,12 +156,16 @@ fn has_contents(path: Path) -> Bool {
   io.stat(path) is some(file) and file.kind is :file and file.size > 0
 }
 
-// A title can be of any length, so an SVG is read whole. No other file has to be.
+// A picture may be huge, and its title of any length, so this reads more of it only as needed.
 fn is_earlier_picture(path: Path) -> Bool {
   file = io.open(path)
-  file.read_exact(0, picture.opening.size) is some(start)
-    and start == picture.opening.bytes
-    and picture.is_own(file.read_all())
+  var wanted = 4096
+  loop {
+    size = min(wanted, file.size())
+    start = file.read_exact(0, size) else return false
+    if size < wanted or picture.is_enough_to_judge(start) { return picture.is_own(start) }
+    wanted *= 2
+  }
 }
 
 // Any file but an earlier picture may be a table or a drawing, and even a list is a table.

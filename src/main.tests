@@ -443,6 +443,15 @@ test "every picture that the program draws is replaced" (
   })
 }
 
+test "a picture is replaced wherever its first read ends" with scenarios {
+  with_tool(() => {
+    for size in 3700..4000 {
+      write_file("out", saved_picture.replace("Last week", "x".repeat(size)))
+      expect run_command("in --list -o out") == CommandResult {}
+    }
+  })
+}
+
 test "a line of the table protects a file first, however that begins" with scenarios {
   with_tool(() => {
     had = "{each("<svg", "<svg ", saved_picture)}\n6,3,-6,2"

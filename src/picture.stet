@@ -8,9 +8,6 @@ import ./heat_map
 
 pub const default_title = "Correlation heat map"
 
-// Every picture begins with this, as most other SVGs do.
-pub const opening = "<svg "
-
 // How every picture begins, around the numbers of its size and then its title. Those that users
 // have saved are known by this, so `svg` has to keep to it.
 const around_size: List<Text> = [
@@ -33,6 +30,12 @@ pub fn is_own(contents: [u8]) -> Bool {
   }
 
   rest[rest.find_or_end('<')..].starts_with(after_title)
+}
+
+// Whether this much of a file is all that `is_own` needs. The two tags before `after_title` are
+// <svg> and <title>, and a title's own < is escaped.
+pub fn is_enough_to_judge(start: [u8]) -> Bool {
+  not start.starts_with("<svg ") or start.count(byte => byte == '<') > 2 + after_title.count("<")
 }
 
 pub fn svg(found: Analysis, title: Str = default_title) -> Text {
