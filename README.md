@@ -41,8 +41,9 @@ overwritten.
 
 ## How the separator is guessed
 It's judged on the first 20 rows, and there's no option to name it. One that splits those rows evenly,
-and leaves numbers in two or more columns, beats any that doesn't split them evenly. Otherwise, the
-one that leaves the most numbers is taken. A tab after each comma is padding, as a space would be.
+and leaves numbers in two or more columns, beats any that doesn't split them evenly. Of those that
+are left, and that fit or nearly fit, the one that leaves the most numbers is taken. A tab after each
+comma is padding, as a space would be.
 
 The guess can be wrong:
 - A damaged table is split at another separator, and may be accepted, if that one splits those rows
@@ -131,7 +132,7 @@ Proved:
 - With `--thin`, no column is dropped without a stand-in that's kept, is its twin, and has at least
   nine tenths as many values. No two kept columns are twins. Both hold with `--keep` too.
 - There's a warning for each column that's dropped on fewer than 20 shared rows, and for each that
-  can't be scored, and for no other. What it says, and that it's printed, are only tested.
+  can't be scored, and for no other column. What it says, and that it's printed, are only tested.
 - Thinning never drops a column that `--keep` names. If it refuses one because of a twin, the reason
   is true: both are named, or the named one has under nine tenths as many values. That every other
   `--keep` of an unskipped column is accepted is only tested.
@@ -140,8 +141,8 @@ Proved:
 - No two columns get the same name, even ignoring differences that a reader can't see. The judging of
   what a reader can see is only tested.
 - The result is the only file that's written. Without `--force`, it replaces an ordinary file only if
-  that was found to be empty, or to pass the check for an earlier picture. That the check passes
-  this program's pictures, and no other SVG, is only tested.
+  that was found to be empty, or to pass the check for an earlier picture. That the check follows
+  the rule above, and passes all of this program's pictures, is only tested.
 - Even with `--force`, nothing is saved if `-o` is found to be the file that you named as the table,
   or if a search finds the table's first or last line in it. The search itself is only tested, and
   passes over a file that you can't read.
