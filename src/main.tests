@@ -18,6 +18,8 @@ const weather = """
 
 const two_groups = "1\tdepth\n1\theight\n2\twet\n2\train\n"
 
+const lengths = "cm,mm,wt\n1,10,3\n2,20,1\n3,30,4\n4,40,1\n5,50,3\n"
+
 fn with_tool(scene: fn()) {
   scenarios.run(main, autostart: false, files: [("in", weather)], scene)
 }
@@ -48,6 +50,17 @@ test "the picture is printed or saved" with scenarios {
     expect printed.stdout.starts_with("<svg ") and printed.stdout.ends_with("</svg>\n")
     expect run_command("in -o out") == CommandResult {}
     expect read_file("out") == printed.stdout
+  })
+}
+
+const wind_and_rain: [u8] = embed "golden/wind_and_rain.svg"
+
+test "a picture with a title, a dropped column and unknown pairs is exactly as recorded"
+    with scenarios {
+  input = "x,y,id\n1,5,p\n2,4,q\n3,3,r\n4,1,s\n5,2,t\n"
+  with_tool(() => {
+    drawn = run_command("--thin 0.9 --title 'Wind & rain'", input: input)
+    expect drawn.exit_code == 0 and drawn.stdout == wind_and_rain.utf8_lossy()
   })
 }
 
@@ -148,6 +161,14 @@ test "a negative label can be given as --cut just as it's written" with scenario
   })
 }
 
+test "a list takes a --cut with the picture's minus sign too" with scenarios {
+  input = "a,b,c\n1,2,4\n2,1,2\n3,4,5\n4,3,1\n5,5,3\n"
+  with_tool(() => {
+    expect run_command("--list --signed --cut −0.50", input: input)
+      == CommandResult { stdout: "1\ta\n1\tb\n1\tc\n" }
+  })
+}
+
 test "columns that can't be scored are kept, and each gets a warning" with scenarios {
   with_tool(() => {
     result = run_command(
@@ -198,6 +219,13 @@ test "a tab after each comma loses no score, though the last column is text" wit
   })
 }
 
+test "a tab after each comma doesn't hide a row that has an extra comma" with scenarios {
+  with_tool(() => {
+    expect run_command("--list", input: "a,\tb,\tc\n1,\t2,\t3\n2,\t1,200,\t6\n3,\t6,\t9\n")
+      == refusal(1, "line 3 has 4 cells, but the header has 3")
+  })
+}
+
 test "a sound table is read though commas would split its lists into more numbers" with scenarios {
   doses = "doses (mon, tue, wed, thu, fri)"
   with_tool(() => {
@@ -218,8 +246,12 @@ test "each failure has its message and exit code" with scenarios {
     expect run_command("") == refusal(1, "the table has no columns to compare")
     expect run_command("", input: [0xff]) == refusal(1, "the table isn't UTF-8 text")
     expect run_command("in --groups 3") == refusal(1, "no cut of the tree gives more than 2 groups")
+    expect run_command("--list --groups 3", input: weather)
+      == refusal(1, "no cut of the tree gives more than 2 groups")
     expect run_command("x") == refusal(2, `"x": no such file or folder`)
     expect run_command("in -o x/out") == refusal(3, `"x/out": no such file or folder`)
+    expect run_command("--list -o nowhere/groups.txt", input: lengths)
+      == refusal(3, `"nowhere/groups.txt": no such file or folder`)
     for options in [
       "--min-rows 2",
       "--groups 0",
@@ -459,6 +491,28 @@ test "a line of the table protects a file first, however that begins" with scena
     expect run_command("in -o out {each("", "--force")}")
       == refusal(2, "--out would overwrite the table")
     expect read_file("out") == had
+  })
+}
+
+test "--force doesn't replace a file whose last rows are piped in under other names"
+    with scenarios {
+  with_tool(() => {
+    write_file("t", lengths)
+    expect run_command("--list --force -o t", input: "a,b,c\n3,30,4\n4,40,1\n5,50,3\n")
+      == refusal(2, "--out would overwrite the table")
+    expect read_file("t") == lengths
+  })
+}
+
+test "the table's own file is refused before it's read, and any other before it's scored"
+    with scenarios {
+  damaged = "a,b\n1,2\n3\n"
+  with_tool(() => {
+    write_file("t", damaged)
+    expect run_command("t -o t") == refusal(2, "--out would overwrite the table")
+    expect run_command(each("-o t", "-o in"), input: damaged)
+      == refusal(1, "line 3 has 1 cell, but the header has 2")
+    expect run_command("in --groups 3 -o t") == not_a_picture("t")
   })
 }
 
@@ -798,6 +852,18 @@ test "a column that's dropped on five rows gets a warning, and one on twenty doe
   })
 }
 
+test "the list and the warning use the names that were made for blank and repeated ones"
+    with scenarios {
+  input = ",x,x\n1,2,3\n2,4,1\n3,6,4\n4,8,1\n5,10,3\n"
+  with_tool(() => {
+    expect run_command("--list --thin 0.9", input: input) == CommandResult {
+      stdout: "1\tcolumn 1\tkeep\t-\t-\t-\n1\tx (column 2)\tdrop\tcolumn 1\t1.00\t5\n"
+        + "-\tx (column 3)\tkeep\t-\t-\t-\n",
+      stderr: chance_warning("x (column 2)", "column 1", 5),
+    }
+  })
+}
+
 // A column of a table of 24 rows, which has gaps in some of the first and the last.
 type GapCount = Int where 0 <= it <= 5
 data Stretch { gaps_above: GapCount, gaps_below: GapCount, step: RowNumber }
@@ -888,6 +954,7 @@ test "a --keep that can't be carried out says why, and nothing is printed or sav
   with_tool(() => {
     (options, input, message) = each(
       ("--keep rainfall", chain, `there's no column "rainfall" to keep`),
+      ("--skip wt --keep km", lengths, `there's no column "km" to keep`),
       ("--keep a --keep b --keep A", chain, `there's no column "A" to keep`),
       (
         "--skip plot_id --keep plot_id",
