@@ -8,34 +8,29 @@ import ./cutting { TooFewGroups }
 import ./dataset { Dialect }
 import ./distance { Likeness }
 import ./excerpt
+import ./failure { bad_command, bad_table, lost_output }
+import ./overwrite
 import ./picture
 import ./thinning { Clash, Threshold }
 
 // The result is all that's ever written, and only to a path that was checked against the table.
 claim never uses files except [files.read, io.save_or_print]
 
-claim before io.save_or_print(path, _) {
-  any read_input(_, output) returned table {
-    output == path and refuse_to_overwrite_source(table, path) returned _
-  }
-}
-
-// Whether the place was seen to have nothing to lose, or to begin as this program's pictures do.
-spec fn is_replaceable(path: Path) -> Bool {
-  (any io.stat(named) returned found {
-    named == path and not (found is some(file) and file.kind is :file and file.size > 0)
-  })
-    or every contents: List<u8> {
-      if io.holds(path.display(), contents) {
-        any size in 0..=contents.size { picture.is_own(contents[..size]) }
+claim before io.save_or_print(output, _) {
+  any Input.read_all(input) returned table {
+    overwrite.check_before_scoring(table, output) returned _
+      and if input is :named(path) {
+        any io.stat(named) returned found {
+          named == path and overwrite.check_before_reading(found, output) returned _
+        }
       }
-    }
+  }
 }
 
 // Wherever the table came from, a save destroys nothing but a picture, unless the user forces it.
 claim before io.save_or_print(output, _) {
   if output is some(path) {
-    is_replaceable(path) or any cli.read<Options> returned options { options.force }
+    overwrite.is_replaceable(path) or any cli.read<Options> returned options { options.force }
   }
 }
 
@@ -111,103 +106,30 @@ fn Options.recipe(self) -> Recipe {
   Recipe { method: @method, likeness, min_rows: @min_rows, cut, thin: @thin, keep: @keep }
 }
 
-type Failure { exit_code: u8, message: Text }
+// Where the table comes from.
+type Input = named(Path) | redirected(io.File) | piped
 
-fn bad_table(message: Str) -> Failure { Failure { exit_code: 1, message } }
-fn bad_command(message: Str) -> Failure { Failure { exit_code: 2, message } }
-fn lost_output(message: Str) -> Failure { Failure { exit_code: 3, message } }
-fn would_overwrite() -> Failure { bad_command("--out would overwrite the table") }
+fn Input.new(file: Path?) -> Input {
+  claim if succeeds and file is some(path) { result is :named(named) and named == path }
 
-fn needs_force(path: Path, reason: Str) -> Failure {
-  bad_command("\"{path.display()}\" {reason} (use --force to replace it)")
+  if file is some(path) { return :named(path) }
+  if io.open_stdin() is some(redirected) { :redirected(redirected) } else { :piped }
 }
 
-fn refuse_to_overwrite(table: io.Stat?, output: Path?) {
-  claim if succeeds and table is some(source) and output is some(path) {
-    last io.stat(path) returned found
-      and not (found is some(target) and target.is_same_file(source))
-  }
-
-  (some(source), some(path)) = (table, output) else return
-  existing = io.stat(path) catch e { fail lost_output("{e}") }
-  if existing is some(target) and target.is_same_file(source) { fail would_overwrite() }
-}
-
-// Reads the named file or standard input, unless that's the file that the result would replace.
-fn read_input(input: Path?, output: Path?) -> List<u8> {
-  claim if succeeds and input is some(path) {
-    any io.stat(named) returned table {
-      named == path and refuse_to_overwrite(table, output) returned _
-    }
-  }
-
-  if input is some(path) {
-    refuse_to_overwrite(io.stat(path), output)
-    return io.reader(path).read_all()
-  }
-
-  redirected = io.open_stdin() else return io.read_stdin()
-  refuse_to_overwrite(redirected.stat(), output)
-  redirected.read_all()
-}
-
-// Whether there's an ordinary file here with something in it.
-fn has_contents(path: Path) -> Bool {
-  io.stat(path) is some(file) and file.kind is :file and file.size > 0
-}
-
-// A picture may be huge, and its title of any length, so this reads more of it only as needed.
-fn is_earlier_picture(path: Path) -> Bool {
-  file = io.open(path)
-  var wanted = 4096
-  loop {
-    size = min(wanted, file.size())
-    start = file.read_exact(0, size) else return false
-    if size < wanted or picture.is_enough_to_judge(start) { return picture.is_own(start) }
-    wanted *= 2
+fn Input.stat(self) -> io.Stat? {
+  match self {
+    :named(path) => io.stat(path)
+    :redirected(file) => file.stat()
+    :piped => none
   }
 }
 
-// Any file but an earlier picture may be a table or a drawing, and even a list is a table.
-fn refuse_to_replace_data(output: Path?) {
-  path = output else return
-  if not (has_contents(path) catch e { fail lost_output("{e}") }) { return }
-
-  is_picture = is_earlier_picture(path) catch _ { fail needs_force(path, "can't be read") }
-  if not is_picture { fail needs_force(path, "isn't an earlier picture") }
-}
-
-// A pipe doesn't say which file it came from, and filters such as grep may lie between. But a file
-// that has the table's first or last line is taken to be data, and not an earlier result.
-fn could_be_source(path: Path, table: [u8]) -> Bool {
-  if not has_contents(path) { return false }
-
-  rows = (table.strip_prefix("\u{feff}") else table).trim()
-  (first, last) = (rows.cut('\n').0.trim(), (rows.cut_last('\n').1 else rows).trim())
-  var is_found = false
-  io.open(path).each_line(line => {
-    if line.trim() == first or line.trim() == last { is_found = true }
-  })
-
-  is_found
-}
-
-fn refuse_to_overwrite_source(table: [u8], output: Path?, force: Bool) {
-  claim if succeeds and output is some(path) {
-    could_be_source(path, table) returned false
-      or could_be_source(path, table) failed io.Error { reason: :denied, .. }
+fn Input.read_all(self) -> List<u8> {
+  match self {
+    :named(path) => io.reader(path).read_all()
+    :redirected(file) => file.read_all()
+    :piped => io.read_stdin()
   }
-
-  path = output else return
-  is_source = could_be_source(path, table) catch e {
-    if e.reason is :denied { return }  // The user couldn't have piped it in, either.
-
-    // A file that can't be read is refused as such, but forcing doesn't skip the search.
-    if not force { refuse_to_replace_data(output) }
-    fail lost_output("{e}")
-  }
-
-  if is_source { fail would_overwrite() }
 }
 
 fn parse_table(text: Str, dialect: Dialect) -> dataset.Dataset {
@@ -229,13 +151,18 @@ fn analyze_table(measurements: dataset.Dataset, options: Options) -> analysis.An
 fn say(message: Str) { Log.line("corrmap: {system.unquoted_line(message)}") }
 
 fn run(options: Options) {
-  input = options.file?.path()
   output = options.out?.path()
-  bytes = read_input(input, output) catch io.Error(e) { fail bad_command("{e}") }
+  bytes = {
+    input = Input(options.file?.path())
+    overwrite.check_before_reading(input.stat(), output)
+    input.read_all()
+  } catch io.Error(e) {
+    fail bad_command("{e}")
+  }
+
   source = bytes.utf8() else fail bad_table("the table isn't UTF-8 text")
   measurements = parse_table(source, options.dialect())
-  refuse_to_overwrite_source(bytes, output, options.force)
-  if not options.force { refuse_to_replace_data(output) }
+  overwrite.check_before_scoring(bytes, output, options.force)
   if measurements.names_could_be_data {
     say("the first row has numbers, but was taken as names (see --no-header)")
   }
@@ -258,9 +185,9 @@ fn run(options: Options) {
 
 fn main() -> u8 {
   options = cli.read<Options>("corrmap") catch e { return cli.report(e) }
-  run(options) catch failure {
-    say(failure.message)
-    return failure.exit_code
+  run(options) catch e {
+    say(e.message)
+    return e.exit_code
   }
 
   0
