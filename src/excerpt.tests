@@ -1,4 +1,5 @@
 import ./dataset { Dialect }
+import ./samples { Mark }
 
 fn excerpt(text: Str, dropped: [Size], dialect: Dialect = Dialect {}) -> Text {
   without_columns(text, dataset.parse(text, dialect).layout, dropped)
@@ -23,13 +24,6 @@ test "a row isn't lost when all that's left of it is empty" {
 test "a cell isn't quoted for any other reason" {
   cell = each("\\.", "\u{feff}x", "=1+1", "x;y z")
   expect excerpt("a,b\n{cell},1\n", [1]) == "a\n{cell}\n"
-}
-
-table Mark  | text: Str {
-  comma     | ","
-  semicolon | ";"
-  tab       | "\t"
-  bar       | "|"
 }
 
 const notes: List<Text> = [

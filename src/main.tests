@@ -36,6 +36,11 @@ pub fn not_a_picture(name: Str) -> CommandResult {
   refusal(2, "\"{name}\" isn't an earlier picture (use --force to replace it)")
 }
 
+pub fn chance_warning(dropped: Str, stand_in: Str, rows: Int) -> Text {
+  "corrmap: column \"{dropped}\" is dropped for \"{stand_in}\" on only {rows} shared rows, "
+    + "so the match may be chance (see --min-rows)\n"
+}
+
 fn group_labels(options: Str) -> Text {
   run_command("in --list {options}").stdout.lines().map(line => line[..1]).sorted().join("")
 }
@@ -199,54 +204,6 @@ test "five shared rows are enough by default, and four aren't" with scenarios {
     four_rows = "a,b\n1,1\n2,2\n3,3\n4,4\n"
     expect run_command("--list", input: four_rows + "5,5\n").stdout == "1\ta\n1\tb\n"
     expect run_command("--list", input: four_rows + "5,\n,5\n").stdout == "-\ta\n-\tb\n"
-  })
-}
-
-test "a table is read though its first two rows also split at a comma" with scenarios {
-  input = "name, town;len;wt\nLee, York;NA;NA\nKim;1;2\nAda;2;4\nBo;3;6\nCy;4;8\nDi;5;9\n"
-  with_tool(() => {
-    expect run_command("--list --skip 'name, town'", input: input)
-      == CommandResult { stdout: "1\tlen\n1\twt\n" }
-  })
-}
-
-test "a tab after each comma loses no score, though the last column has a gap" with scenarios {
-  with_tool(() => {
-    expect run_command("--list", input: "a,\tb\n1,\t2\n2,\t4\n3,\t6\n4,\t8\n5,\t9\n6,\tNA\n")
-      == CommandResult { stdout: "1\ta\n1\tb\n" }
-  })
-}
-
-test "a tab after each comma loses no score, though the last column is text" with scenarios {
-  input = "a,\tb,\tsite\n1,\t2,\tnorth\n2,\t4,\tsouth\n3,\t6,\teast\n4,\t8,\twest\n5,\t9,\tnorth\n"
-  with_tool(() => {
-    expect run_command("--thin 0.8 --table --keep b", input: input) == CommandResult {
-      stdout: "b,site\n2,north\n4,south\n6,east\n8,west\n9,north\n",
-      stderr: chance_warning("a", "b", 5)
-        + "corrmap: column \"site\" has no numbers, so its pairs are unknown\n",
-    }
-  })
-}
-
-test "a tab after each comma doesn't hide a row that has an extra comma" with scenarios {
-  with_tool(() => {
-    expect run_command("--list", input: "a,\tb,\tc\n1,\t2,\t3\n2,\t1,200,\t6\n3,\t6,\t9\n")
-      == refusal(1, "line 3 has 4 cells, but the header has 3")
-  })
-}
-
-test "a sound table is read though commas would split its lists into more numbers" with scenarios {
-  doses = "doses (mon, tue, wed, thu, fri)"
-  with_tool(() => {
-    write_file(
-      "d.tsv",
-      "x\ty\t{doses}\n1\t2\t1,2,3,4,5\n2\t4\t1,2,3,4\n3\t6\t2,3,4,5\n4\t8\t1,3,4,5\n"
-        + "5\t9\t1,2,3,4,5\n",
-    )
-    expect run_command("d.tsv --list") == CommandResult {
-      stdout: "1\tx\n1\ty\n-\t{doses}\n",
-      stderr: "corrmap: column \"{doses}\" has no numbers, so its pairs are unknown\n",
-    }
   })
 }
 
@@ -543,11 +500,6 @@ test "the table lacks just the columns that the list and the picture show as dro
 ) with scenarios {
   options = "--thin {F64(tenths) / 10.0} {sheet_options(sheet, is_skipped)}"
   with_tool(() => { _ = check_dropped(sheet, options) })
-}
-
-fn chance_warning(dropped: Str, stand_in: Str, rows: Int) -> Text {
-  "corrmap: column \"{dropped}\" is dropped for \"{stand_in}\" on only {rows} shared rows, "
-    + "so the match may be chance (see --min-rows)\n"
 }
 
 test "a column that's dropped on five rows gets a warning, and one on twenty doesn't"

@@ -1,4 +1,4 @@
-// Distances and trees for the tests of several modules.
+// Distances, trees and bits of tables for the tests of several modules.
 import ./distance { Distance, Distances }
 import ./tree { Tree }
 
@@ -29,4 +29,12 @@ pub fn clusters_of(tree: Tree) -> List<(Int, List<Size>)> {
   :fork(fork) = tree else return []
   own: List<(Int, List<Size>)> = [(fork.height, fork.columns.sorted())]
   (own + clusters_of(fork.first) + clusters_of(fork.second)).sorted()
+}
+
+// A separator.
+pub table Mark | text: Str {
+  comma        | ","
+  semicolon    | ";"
+  tab          | "\t"
+  bar          | "|"
 }
