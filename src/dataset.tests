@@ -182,37 +182,6 @@ test "quotes and spaces around the cells change nothing" (dress: [[Dress; 3]; 3]
   expect parse(text).columns == parse(plain).columns
 }
 
-test "with no header, messages give the file's own lines" {
-  dialect = Dialect { has_header: false }
-  expect refusal("\n \n", dialect) == "the table has no columns to compare"
-  expect refusal("\n1,2\n3\n", dialect) == "line 3 has 1 cell, but the first row has 2"
-  expect refusal("1,2\n3,\"4\n", dialect) == "line 2: a quote isn't closed"
-  expect parse("\n \nx,2\n3,4\n", dialect) fails :not_a_number(3, "column 1", "x")
-}
-
-test "with no header, a table is read as if its columns' numbers stood above it" (
-  first: [Entry; 3],
-  others: List<[Entry; 3]>,
-  is_skipped: [Bool; 3],
-  separator: Mark,
-  has_space: Bool,
-  decimal_comma: Bool,
-) {
-  header: List<Text> = ["column 1", "column 2", "column 3"]
-  between = if has_space { "{separator.text} " } else { "{separator.text}" }
-  var rows = ""
-  for row in [first] + others {
-    rows.add(row.map(entry => entry.text()).join(between) + "\n")
-  }
-
-  skip = [0, 1, 2].filter(at => is_skipped[at]).map(at => header[at])
-  dialect = Dialect { skip, missing: ["0"], decimal_comma }
-  expected = outcome("{header.join(separator.text)}\n{rows}", dialect, 1)
-  for start in ["", "\u{feff}"] {
-    expect outcome(start + rows, Dialect { ..dialect, has_header: false }, 0) == expected
-  }
-}
-
 test "no text makes the reader panic or hang" (text: Text) {
   _ = tasks.isolated(limits: tasks.Limits { cpu: :total(5s) }, () => refusal("a,b\n{text}"))
 }

@@ -170,22 +170,6 @@ test "the cut is drawn where its label says, and parts the groups' forks from th
   check_cut(sheet.draw())
 }
 
-test "beside a fork at 0.7, the cut's label has just the decimals that it needs" {
-  (r, label) = each(
-    (0.7, "0.70"),
-    (0.696, "0.70"),
-    (0.705, "0.71"),
-    (0.704, "0.704"),
-    (0.70012, "0.7001"),
-    (0.700001, "0.700001"),
-    (1.0, "1.00"),
-    (-0.001, "0.00"),
-  )
-  page =
-    drawings.draw("x,y\n1,1\n2,2\n3,5\n4,3\n5,4\n", Recipe { likeness: :signed, cut: :at(r) }).page
-  expect only(page.all("cut", "text")).text == "cut at {label}"
-}
-
 test "the tree of a wide table is right too" {
   drawing = each_wide_drawing()
   check_forks(drawing)

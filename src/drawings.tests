@@ -63,6 +63,18 @@ pub fn Sheet.recipe(self) -> Recipe {
   Recipe { method: @method, likeness: @likeness, min_rows: 3, cut }
 }
 
+// The command's options for the same scoring. The last column is never skipped, so that there's
+// something to show.
+pub fn Sheet.options(self, is_skipped: [Bool; 5] = [false; 5]) -> Text {
+  var options = "--min-rows 3 --method {@method.name}"
+  if @likeness is :signed { options.add(" --signed") }
+  for at, name in @names()[..@width - 1] {
+    if is_skipped[at] { options.add(" --skip {name}") }
+  }
+
+  options
+}
+
 pub fn Sheet.draw(self) -> Drawing { draw(@csv(), @recipe()) }
 
 // A table whose columns follow five stories, with some noise and gaps. The last one is flat.

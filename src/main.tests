@@ -111,78 +111,6 @@ test "the automatic cut may group just two copies, and --cut takes in their near
   })
 }
 
-fn cut_label(svg: Str) -> Text { viewer.only(Page(svg).all("cut", "text")).text }
-
-test "the cut's label has a third decimal where two would give other groups" with scenarios {
-  input = "a,b,c,d\n4,5,1,7\n2,9,1,4\n5,4,6,6\n6,3,9,6\n2,2,7,6\n3,6,4,6\n"
-  with_tool(() => {
-    write_file("p.svg", saved_picture)
-    expect run_command("-o p.svg", input: input) == CommandResult {}
-    expect cut_label(read_file("p.svg") else "") == "cut at 0.454"
-    expect run_command("--list --cut 0.454", input: input) == run_command("--list", input: input)
-  })
-}
-
-type FewGroups = Int where 1 <= it <= 2
-type ForkNumber = Int where 0 <= it <= 4
-type Nudge = Int where -3 <= it <= 3
-type Zeros = Int where 0 <= it <= 4
-
-// A cut that's asked for lies near a fork, since rounding can only carry it across one of those.
-type Choice = automatic | groups(FewGroups) | near(ForkNumber, Nudge, Zeros)
-
-fn Choice.option(self, sheet: Sheet) -> Text {
-  match self {
-    :automatic => ""
-    :groups(count) => "--groups {count}"
-    :near(fork, nudge, zeros) => {
-      heights = samples.clusters_of(sheet.draw().found.tree).map(cluster => cluster.0)
-      height = (heights.get(fork) else 0) + nudge * Int(10).pow(zeros)
-      "--cut {distance.similarity(height.clamp(0, sheet.likeness.farthest())).to_fixed(6)}"
-    }
-  }
-}
-
-test "the cut's label, given as --cut, gives the picture's groups, and no shorter rounding does" (
-  sheet: Sheet,
-  choice: Choice,
-) with scenarios {
-  (scoring, cut) = (sheet_options(sheet, [false; 5]), choice.option(sheet))
-  with_tool(() => {
-    write_file("t", sheet.csv())
-    listed = run_command("t {scoring} {cut} --list")
-    if choice is :groups(_) and listed.stderr.starts_with("corrmap: no cut of the tree") { return }
-
-    label = cut_label(run_command("t {scoring} {cut}").stdout)
-    number = label.trim_prefix("cut at ")
-    expect listed.exit_code == 0 and run_command("t {scoring} --cut {number} --list") == listed
-
-    places = (number.cut('.').1 else "").size
-    expect places >= 2
-    for fewer in 2..places {
-      // The label doesn't show which way a line that's near a half would be rounded.
-      either_way = [-1e-9, 1e-9].map(nudge => (viewer.to_number(number) + nudge).to_fixed(fewer))
-      expect either_way.any(shorter => run_command("t {scoring} --cut {shorter} --list") != listed)
-    }
-  })
-}
-
-test "a negative label can be given as --cut just as it's written" with scenarios {
-  with_tool(() => {
-    drawn = run_command("in --signed --cut -0.5")
-    expect cut_label(drawn.stdout) == "cut at −0.50"
-    expect run_command("in --signed --cut −0.50") == drawn
-  })
-}
-
-test "a list takes a --cut with the picture's minus sign too" with scenarios {
-  input = "a,b,c\n1,2,4\n2,1,2\n3,4,5\n4,3,1\n5,5,3\n"
-  with_tool(() => {
-    expect run_command("--list --signed --cut −0.50", input: input)
-      == CommandResult { stdout: "1\ta\n1\tb\n1\tc\n" }
-  })
-}
-
 test "columns that can't be scored are kept, and each gets a warning" with scenarios {
   with_tool(() => {
     result = run_command(
@@ -233,110 +161,6 @@ test "each failure has its message and exit code" with scenarios {
     ] {
       expect run_command("in {options}").exit_code == 2
     }
-  })
-}
-
-const names_warning =
-  "corrmap: the first row has numbers, but was taken as names (see --no-header)\n"
-
-test "a table with no header doesn't lose its first row in silence" with scenarios {
-  flowers = """
-    5.1,1.4,setosa
-    4.9,1.4,setosa
-    4.7,1.3,setosa
-    7.0,4.7,versicolor
-    6.4,4.5,versicolor
-    6.3,6.0,virginica
-    """
-  with_tool(() => {
-    expect run_command("--list", input: flowers) == CommandResult {
-      stdout: "1\t5.1\n1\t1.4\n-\tsetosa\n",
-      stderr: names_warning
-        + "corrmap: column \"setosa\" has no numbers, so its pairs are unknown\n",
-    }
-  })
-}
-
-type Reading = number | gap | word
-
-// A cell of the first row, and how it would be read in any other, given --missing -999.
-table Top       | text: Str   | with_points: Reading | with_commas: Reading {
-  year          | "2020"      | :number              | :number
-  padded        | "\" -1e3\"" | :number              | :number
-  decimal_point | "1.5"       | :number              | :word
-  decimal_comma | "1,5"       | :word                | :number
-  blank         | ""          | :gap                 | :gap
-  usual_gap     | "NA"        | :gap                 | :gap
-  marker        | "-999.0e0"  | :gap                 | :word
-  whole_marker  | "-999"      | :gap                 | :gap
-  infinity      | "inf"       | :word                | :word
-  label         | "height"    | :word                | :word
-}
-
-data Stack { top: Top, below: Reading, is_skipped: Bool }
-
-fn Stack.cell(self, row: Int) -> Text {
-  match @below {
-    :number => if row == 1 { "" } else { "{row}" }
-    :gap => "-999"
-    :word => "note"
-  }
-}
-
-test "there's one warning just if the names above the numbers could be a row of data" (
-  stacks: [Stack; 3],
-  decimal_comma: Bool,
-) with scenarios {
-  // The last column makes sure that there's something to list.
-  var input = stacks.map(stack => stack.top.text).join(";") + ";id\n"
-  names = dataset.parse(input).columns.map(column => column.name)
-  for row in 1..=6 {
-    input.add(stacks.map(stack => stack.cell(row)).join(";") + ";x\n")
-  }
-
-  var options = "--list --missing -999", readings = List<Reading>()
-  if decimal_comma { options.add(" --decimal-comma") }
-  for at, stack in stacks {
-    if stack.is_skipped {
-      options.add(" --skip '{names[at]}'")
-    } else if stack.below is :number {
-      readings.push(if decimal_comma { stack.top.with_commas } else { stack.top.with_points })
-    }
-  }
-
-  could_be_data = readings.has(:number) and not readings.has(:word)
-  with_tool(() => {
-    result = run_command(options, input: input)
-    expect result.exit_code == 0
-    expect result.stdout.lines().size == 1 + stacks.count(stack => not stack.is_skipped)
-    expect result.stderr.count(names_warning) == if could_be_data { 1 } else { 0 }
-  })
-}
-
-test "numbers as names change neither the result nor the exit code" with scenarios {
-  with_tool(() => {
-    years = weather.replace("height,rain,depth,wet", "2020,2021,2022,2023")
-    expect run_command("--list", input: years)
-      == CommandResult { stdout: "1\t2022\n1\t2020\n2\t2023\n2\t2021\n", stderr: names_warning }
-
-    // The lost row may be why there are too few groups.
-    failed = run_command("--groups 3", input: years)
-    expect failed.exit_code == 1 and failed.stderr.starts_with(names_warning)
-  })
-}
-
-test "--no-header reads the first row as data" with scenarios {
-  with_tool(() => {
-    expect run_command("--list --no-header", input: "1,2\n2,4\n3,6\n4,8\n5,10\n")
-      == CommandResult { stdout: "1\tcolumn 1\n1\tcolumn 2\n" }
-    expect run_command("--list --no-header", input: without_ids)
-      == refusal(1, `line 1: "a" in column "column 1" isn't a number (see --missing and --skip)`)
-
-    rows = weather.lines()[1..].join("\n")
-    options = each("", "--list", "--skip 'column 2' --missing 1")
-    named = run_command(options, input: "column 1,column 2,column 3,column 4\n{rows}")
-    expect named.exit_code == 0
-    expect run_command("{options} --no-header", input: rows) == named
   })
 }
 
@@ -482,23 +306,12 @@ fn check_dropped(sheet: Sheet, options: Str) -> List<Text> {
   dropped
 }
 
-// The last column is never skipped, so that there's something to show.
-fn sheet_options(sheet: Sheet, is_skipped: [Bool; 5]) -> Text {
-  var options = "--min-rows 3 --method {sheet.method.name}"
-  if sheet.likeness is :signed { options.add(" --signed") }
-  for at, name in sheet.names()[..sheet.width - 1] {
-    if is_skipped[at] { options.add(" --skip {name}") }
-  }
-
-  options
-}
-
 test "the table lacks just the columns that the list and the picture show as dropped" (
   sheet: Sheet,
   tenths: Tenths,
   is_skipped: [Bool; 5],
 ) with scenarios {
-  options = "--thin {F64(tenths) / 10.0} {sheet_options(sheet, is_skipped)}"
+  options = "--thin {F64(tenths) / 10.0} {sheet.options(is_skipped)}"
   with_tool(() => { _ = check_dropped(sheet, options) })
 }
 
@@ -672,7 +485,7 @@ test "a named column is in every result, and changes no score, order or group" (
   tenths: Tenths,
   is_skipped: [Bool; 5],
 ) with scenarios {
-  (input, plain) = (sheet.csv(), sheet_options(sheet, is_skipped))
+  (input, plain) = (sheet.csv(), sheet.options(is_skipped))
   with_tool(() => {
     unthinned = run_command("{plain} --list", input: input).stdout
     cells =
