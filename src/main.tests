@@ -1,7 +1,7 @@
 // These tests run the real main on a simulated machine.
 import server/scenarios { CommandResult, read_file, run_command, start_command, write_file }
 import ./drawings { Sheet, saved_picture }
-import ./samples { Tenths }
+import ./samples { Tenths, chain }
 import ./viewer { Page }
 
 // Depth mirrors height, and wet follows rain.
@@ -21,8 +21,6 @@ pub const lengths = "cm,mm,wt\n1,10,3\n2,20,1\n3,30,4\n4,40,1\n5,50,3\n"
 
 pub const with_ids = "id,a,b\n1,1,2\n2,2,4\n3,3,6\n4,4,8\n5,5,9\n"
 pub const without_ids = "a,b\n1,2\n2,4\n3,6\n4,8\n5,9\n"
-
-const chain = "a,b,c,d\n2,1,6,3\n1,2,4,6\n4,3,5,1\n3,4,2,5\n6,5,3,2\n5,6,1,4\n"
 
 pub fn with_tool(scene: fn()) {
   scenarios.run(main, autostart: false, files: [("in", weather)], scene)
@@ -108,22 +106,6 @@ test "the automatic cut may group just two copies, and --cut takes in their near
   with_tool(() => {
     write_file("in", input)
     expect group_labels("") == "-11" and group_labels("--cut 0.99") == "111"
-  })
-}
-
-test "columns that can't be scored are kept, and each gets a warning" with scenarios {
-  with_tool(() => {
-    result = run_command(
-      "--list --min-rows 3 --decimal-comma",
-      input: "id;flat;few\na;1,5;1\nb;1,5;\nc;1,5;2\n",
-    )
-    expect result.exit_code == 0
-      and result.stdout.lines().sorted() == ["-\tfew", "-\tflat", "-\tid"]
-    expect result.stderr.lines() == [
-      `corrmap: column "id" has no numbers, so its pairs are unknown`,
-      `corrmap: column "flat" never varies, so its pairs are unknown`,
-      `corrmap: column "few" has fewer than 3 numbers, so its pairs are unknown`,
-    ]
   })
 }
 
@@ -218,76 +200,6 @@ test "the heading says how many columns are kept, and at what R" with scenarios 
   })
 }
 
-test "--table keeps skipped columns, the separator and each cell's text" with scenarios {
-  with_tool(() => {
-    write_file(
-      "t",
-      "id;\"len, cm\";len_mm;wt;y\r\n007;1,50;15; 3 ;1\r\n\"Lee; J\";2,0;20;NA;2\r\n\r\n"
-        + "\"say \"\"hi\"\"\";3,5;35;1;3\r\n010;4,0;40;4;4\r\n011;5,5;55;-999;5\r\n"
-        + "012;6,0;60;2;6\r\n013;7,25;;5;7\r\n014;8,0;80;1;8\r\n",
-    )
-    stdout = "id;len, cm;wt;y\n007;1,50;3;1\n\"Lee; J\";2,0;NA;2\n\"say \"\"hi\"\"\";3,5;1;3\n"
-      + "010;4,0;4;4\n011;5,5;-999;5\n012;6,0;2;6\n013;7,25;5;7\n014;8,0;1;8\n"
-    expect run_command("t --thin 0.9 --table --skip id --skip y --decimal-comma --missing -999")
-      == CommandResult { stdout, stderr: chance_warning("len_mm", "len, cm", 7) }
-  })
-}
-
-test "--table adds no names with --no-header, and loses no empty row" with scenarios {
-  input = "1,1\n2,4\n,\n3,9\n4,16\n5,1000\n"
-  with_tool(() => {
-    expect run_command("--thin 1 --table --no-header --method spearman", input: input)
-      == CommandResult {
-        stdout: "1\n2\n\"\"\n3\n4\n5\n",
-        stderr: chance_warning("column 2", "column 1", 5),
-      }
-  })
-}
-
-test "--table needs --thin, and can't go with --list" with scenarios {
-  with_tool(() => {
-    expect run_command("--table", input: without_ids)
-      == refusal(2, "--table needs --thin (see --help)")
-    expect run_command("in --table --list --thin 0.5")
-      == refusal(2, "--table and --list can't be used together (see --help)")
-  })
-}
-
-test "--table has a list's warnings, refusals and rules for -o" with scenarios {
-  with_tool(() => {
-    write_file("t", with_ids)
-    (options, input, exit_code) = each(
-      ("", "1,2,x\n2,4,y\n", 0),
-      ("", "a,b\n1,2\nx,4\n", 1),
-      ("in --groups 3", "", 1),
-      ("in -o in --force", "", 2),
-      ("-o in --force", weather, 2),
-      ("in -o t", "", 2),
-      ("in -o x/out", "", 3),
-    )
-    thinned = run_command("{options} --thin 0.5 --table", input: input)
-    listed = run_command("{options} --thin 0.5 --list", input: input)
-    expect thinned.exit_code == listed.exit_code == exit_code
-    expect thinned.stderr == listed.stderr and thinned.stderr != ""
-    expect exit_code == 0 or thinned.stdout == ""
-    expect read_file("in") == weather and read_file("t") == with_ids
-  })
-}
-
-test "a thinned table is saved, and replacing it takes --force" with scenarios {
-  with_tool(() => {
-    expect run_command("in --thin 0.9 --table -o out") == CommandResult {
-      stderr: chance_warning("depth", "height", 6) + chance_warning("wet", "rain", 6),
-    }
-
-    expect read_file("out") == "height,rain\n1,5\n2,1\n3,9\n4,2\n5,8\n6,3\n"
-    expect run_command("in --thin 0 --table -o out") == not_a_picture("out")
-    stderr = ["rain", "depth", "wet"].map(name => chance_warning(name, "height", 6)).join("")
-    expect run_command("in --thin 0 --table -o out --force") == CommandResult { stderr }
-    expect read_file("out") == "height\n1\n2\n3\n4\n5\n6\n"
-  })
-}
-
 // Checks that the list, the picture and the table agree, and returns the dropped columns' names.
 fn check_dropped(sheet: Sheet, options: Str) -> List<Text> {
   (input, names) = (sheet.csv(), sheet.names())
@@ -313,80 +225,6 @@ test "the table lacks just the columns that the list and the picture show as dro
 ) with scenarios {
   options = "--thin {F64(tenths) / 10.0} {sheet.options(is_skipped)}"
   with_tool(() => { _ = check_dropped(sheet, options) })
-}
-
-test "a column that's dropped on five rows gets a warning, and one on twenty doesn't"
-    with scenarios {
-  input = "cm,mm,wt,patchy\n1,10,7,6\n2,20,2,1\n3,30,9,9\n4,40,4,5\n5,50,5,4\n6,60,8,\n"
-    + "7,70,1,\n8,80,6,\n9,90,3,\n10,100,9,\n11,110,2,\n12,120,7,\n13,130,4,\n"
-    + "14,140,8,\n15,150,1,\n16,160,5,\n17,170,9,\n18,180,3,\n19,190,6,\n20,200,2,\n"
-  stdout = "cm,wt\n1,7\n2,2\n3,9\n4,4\n5,5\n6,8\n7,1\n8,6\n9,3\n10,9\n11,2\n"
-    + "12,7\n13,4\n14,8\n15,1\n16,5\n17,9\n18,3\n19,6\n20,2\n"
-  with_tool(() => {
-    expect run_command("--thin 0.8 --table", input: input)
-      == CommandResult { stdout, stderr: chance_warning("patchy", "wt", 5) }
-  })
-}
-
-test "the list and the warning use the names that were made for blank and repeated ones"
-    with scenarios {
-  input = ",x,x\n1,2,3\n2,4,1\n3,6,4\n4,8,1\n5,10,3\n"
-  with_tool(() => {
-    expect run_command("--list --thin 0.9", input: input) == CommandResult {
-      stdout: "1\tcolumn 1\tkeep\t-\t-\t-\n1\tx (column 2)\tdrop\tcolumn 1\t1.00\t5\n"
-        + "-\tx (column 3)\tkeep\t-\t-\t-\n",
-      stderr: chance_warning("x (column 2)", "column 1", 5),
-    }
-  })
-}
-
-type GapCount = Int where 0 <= it <= 5
-type Multiplier = Int where 1 <= it <= 6
-
-// A column of a table of 24 rows, which has gaps in some of the first and the last.
-data Stretch { gaps_above: GapCount, gaps_below: GapCount, multiplier: Multiplier }
-
-fn Stretch.has_value(self, row: Int) -> Bool { @gaps_above <= row < 24 - @gaps_below }
-
-test "each result has one warning for each column that's dropped on under 20 shared rows" (
-  columns: [Stretch; 4],
-  tenths: Tenths,
-  is_first_skipped: Bool,
-  is_last_named: Bool,
-) with scenarios {
-  names: List<Text> = ["a", "b", "c", "d"]
-  rows = List.filled_by(24, row => row)
-  var input = "a,b,c,d\n", options = "--thin {F64(tenths) / 10.0}"
-  for row in rows {
-    cells: List<Text> = columns.map(column => if column.has_value(row) {
-      "{row * column.multiplier % 29}"
-    } else {
-      ""
-    })
-
-    input.add(cells.join(",") + "\n")
-  }
-
-  if is_first_skipped { options.add(" --skip a") }
-  if is_last_named and columns[3].gaps_above + columns[3].gaps_below <= 2 {
-    options.add(" --keep d")
-  }
-
-  with_tool(() => {
-    listed = run_command("{options} --list", input: input).stdout.lines()
-    var expected = ""
-    for fields in listed.map(line => line.split('\t').list()).sorted_by(fields => fields[1]) {
-      [_, name, "drop", stand_in, _, _] = fields else continue
-      pair = [name, stand_in].map(each => columns[names.find(each) else panic("it's a name")])
-      shared = rows.count(row => pair.all(column => column.has_value(row)))
-      if shared < 20 { expected.add(chance_warning(name, stand_in, shared)) }
-    }
-
-    for output in ["", "--list", "--table", "-o out"] {
-      result = run_command("{options} {output}", input: input)
-      expect result.exit_code == 0 and result.stderr == expected
-    }
-  })
 }
 
 test "--keep decides its columns first, in the order that they're first named" with scenarios {

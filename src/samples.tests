@@ -38,3 +38,6 @@ pub table Mark | text: Str {
   tab          | "\t"
   bar          | "|"
 }
+
+// At 0.8, b is a twin of a and of c, and there are no others.
+pub const chain = "a,b,c,d\n2,1,6,3\n1,2,4,6\n4,3,5,1\n3,4,2,5\n6,5,3,2\n5,6,1,4\n"

@@ -1,7 +1,7 @@
 import random
 import ./correlation { Method }
 import ./dataset { Dataset }
-import ./samples { Tenths }
+import ./samples { Tenths, chain }
 
 fn fates_of(csv: Str, threshold: Threshold, likeness: Likeness = :strength) -> List<Fate> {
   thin(Matrix(dataset.parse(csv), :pearson, 3), likeness, threshold)
@@ -10,9 +10,6 @@ fn fates_of(csv: Str, threshold: Threshold, likeness: Likeness = :strength) -> L
 fn fates_keeping(csv: Str, threshold: Threshold, named: [Size]) -> List<Fate> {
   thin(Matrix(dataset.parse(csv), :pearson, 3), :strength, threshold, named)
 }
-
-// At 0.8, b is a twin of a and of c, and there are no others.
-const chain = "a,b,c,d\n2,1,6,3\n1,2,4,6\n4,3,5,1\n3,4,2,5\n6,5,3,2\n5,6,1,4\n"
 
 // Columns that all rise together. Each has a value in just the rows from `start` up to `end`.
 fn rising(spans: [(Int, Int)]) -> Text {
