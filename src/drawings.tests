@@ -8,12 +8,13 @@ import ./picture
 import ./samples { Tenths }
 import ./viewer { Page, Shape }
 
-// What was found in a table, and what a viewer sees of it.
-pub data Drawing { found: Analysis, page: Page }
+// What was found in a table, its picture's text, and what a viewer sees of that.
+pub data Drawing { found: Analysis, svg: Text, page: Page }
 
 pub fn draw(csv: Str, recipe: Recipe = Recipe { min_rows: 3 }) -> Drawing {
   found = analysis.analyze(dataset.parse(csv), recipe)
-  Drawing { found, page: Page(picture.svg(found)) }
+  svg = picture.svg(found)
+  Drawing { found, svg, page: Page(svg) }
 }
 
 pub fn Drawing.row_names(self) -> List<Shape> { @page.all("row-names", "text") }

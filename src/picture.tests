@@ -2,15 +2,10 @@
 import colors
 import ./analysis { Recipe }
 import ./correlation
-import ./dataset
 import ./drawings { Drawing, Sheet, draw, each_wide_drawing, wide_table }
 import ./palette
 import ./samples { Tenths }
 import ./viewer { Area, Page, Shape, only, to_number }
-
-fn source(csv: Str) -> Text {
-  svg(analysis.analyze(dataset.parse(csv), Recipe { min_rows: 3 }))
-}
 
 fn check_names(drawing: Drawing) {
   down = drawing.row_names().sorted_by(label => label.anchor().y).map(label => label.text)
@@ -233,7 +228,7 @@ test "the picture of a wide table is right too" {
 }
 
 test "a cell's tooltip gives its score, or why it has none" {
-  picture = source("a,b,flat,few\n1,3,7,1\n2,1,7,2\n3,2,7,\n")
+  picture = draw("a,b,flat,few\n1,3,7,1\n2,1,7,2\n3,2,7,\n").svg
   expect picture.contains("<title>a × b: −0.50 from 3 shared rows</title>")
   expect picture.contains("<title>a × flat: unknown, with no variation in 3 shared rows</title>")
   expect picture.contains("<title>few × b: unknown, with only 2 shared rows</title>")
@@ -241,7 +236,7 @@ test "a cell's tooltip gives its score, or why it has none" {
 }
 
 test "a name can't break the picture" {
-  picture = source("</title><script>&\u{1},b\n1,2\n")
+  picture = draw("</title><script>&\u{1},b\n1,2\n").svg
   expect not picture.contains("<script") and not picture.contains("\u{1}")
   expect picture.contains("&lt;script&gt;&amp;")
 }

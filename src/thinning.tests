@@ -3,12 +3,13 @@ import ./correlation { Method }
 import ./dataset { Dataset }
 import ./samples { Tenths, chain }
 
-fn fates_of(csv: Str, threshold: Threshold, likeness: Likeness = :strength) -> List<Fate> {
-  thin(Matrix(dataset.parse(csv), :pearson, 3), likeness, threshold)
-}
-
-fn fates_keeping(csv: Str, threshold: Threshold, named: [Size]) -> List<Fate> {
-  thin(Matrix(dataset.parse(csv), :pearson, 3), :strength, threshold, named)
+fn fates_of(
+  csv: Str,
+  threshold: Threshold,
+  likeness: Likeness = :strength,
+  named: [Size] = [],
+) -> List<Fate> {
+  thin(Matrix(dataset.parse(csv), :pearson, 3), likeness, threshold, named)
 }
 
 // Columns that all rise together. Each has a value in just the rows from `start` up to `end`.
@@ -53,26 +54,26 @@ test "a tie goes to the fuller column, and then to the earlier" {
 }
 
 test "named columns take their twins in the order that they're first named" {
-  expect fates_keeping(chain, 0.8, [0, 2, 0]) == [:keep, :drop(0), :keep, :keep]
-  expect fates_keeping(chain, 0.8, [2, 0, 2]) == [:keep, :drop(2), :keep, :keep]
-  expect fates_keeping(chain, 0.8, [3]) == fates_of(chain, 0.8)
+  expect fates_of(chain, 0.8, named: [0, 2, 0]) == [:keep, :drop(0), :keep, :keep]
+  expect fates_of(chain, 0.8, named: [2, 0, 2]) == [:keep, :drop(2), :keep, :keep]
+  expect fates_of(chain, 0.8, named: [3]) == fates_of(chain, 0.8)
 }
 
 test "two named twins are refused" {
-  expect fates_keeping(chain, 0.8, [0, 3, 1]) fails :twins(1, 0)
-  expect fates_keeping(chain, 0.8, [1, 0]) fails :twins(0, 1)
+  expect fates_of(chain, 0.8, named: [0, 3, 1]) fails :twins(1, 0)
+  expect fates_of(chain, 0.8, named: [1, 0]) fails :twins(0, 1)
 }
 
 test "a named column has to be nine tenths as full as each twin that it would drop" {
-  expect fates_keeping(rising([(0, 100), (0, 90)]), 1.0, [1]) == [:drop(1), :keep]
-  expect fates_keeping(rising([(0, 100), (0, 89)]), 1.0, [1]) fails :too_patchy(1, 0)
-  expect fates_keeping(rising([(0, 150), (150, 160)]), 1.0, [1]) == [:keep, :keep]
+  expect fates_of(rising([(0, 100), (0, 90)]), 1.0, named: [1]) == [:drop(1), :keep]
+  expect fates_of(rising([(0, 100), (0, 89)]), 1.0, named: [1]) fails :too_patchy(1, 0)
+  expect fates_of(rising([(0, 150), (150, 160)]), 1.0, named: [1]) == [:keep, :keep]
 }
 
 test "a patchy column can be named once its fuller twin has another stand-in" {
   csv = rising([(0, 20), (0, 100), (20, 120)])
-  expect fates_keeping(csv, 1.0, [2, 0]) == [:keep, :drop(2), :keep]
-  expect fates_keeping(csv, 1.0, [0, 2]) fails :too_patchy(0, 1)
+  expect fates_of(csv, 1.0, named: [2, 0]) == [:keep, :drop(2), :keep]
+  expect fates_of(csv, 1.0, named: [0, 2]) fails :too_patchy(0, 1)
 }
 
 type Width = Int where 1 <= it <= 12
@@ -105,8 +106,8 @@ fn chained_table(seed: u64, width: Width) -> Dataset {
   dataset.parse(csv)
 }
 
-// The tickets' steps, word for word. It's none if they'd keep two twins, or drop a column for one
-// that has under nine tenths as many values.
+// The steps that README.md gives under "Thinning a table", done plainly. It's none if they'd keep
+// two twins, or drop a column for one that has under nine tenths as many values.
 fn plain_thin(
   table: Dataset,
   matrix: Matrix,
