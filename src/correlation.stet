@@ -3,7 +3,8 @@ part proofs/ranks
 
 import math
 import parallel
-import ./dataset { Dataset, Number }
+import ./dataset { Dataset }
+import ./dialect { Number }
 
 pub type Correlation = F64 where -1.0 <= it <= 1.0
 

@@ -1,9 +1,8 @@
 // Reads a table of measurements from delimited text.
 import csv
 import unicode
+import ./dialect { Dialect, Number }
 import ./separator
-
-pub type Number = F64 where it.is_finite()
 
 // One column, with a value or a gap for each row.
 pub data Column { name: Text, values: List<Number?> }
@@ -13,7 +12,7 @@ pub type Layout {
   pub readonly separator: csv.Separator,
   pub readonly width: Size,            // The cells in each row, including those that were skipped.
   pub readonly positions: List<Size>,  // Which of those cells each column came from.
-  has_padded_quotes: Bool,
+  has_padded_quotes: Bool,             // So the text has to be trimmed before it's read.
 }
 
 pub type Dataset {
@@ -22,13 +21,6 @@ pub type Dataset {
   pub readonly names_could_be_data: Bool,  // The table may have had no header.
   pub readonly layout: Layout,
 } where columns.size > 0, every column in columns { column.values.size == row_count }
-
-pub data Dialect {
-  skip: List<Text> = [],     // The names of the columns to leave out.
-  missing: List<Text> = [],  // More spellings of a gap, such as -999.
-  decimal_comma: Bool = false,
-  has_header: Bool = true,
-}
 
 pub type Problem =
   | malformed(csv.ParseError)
@@ -49,35 +41,6 @@ pub fn Problem.message(self) -> Text {
     :not_a_number(line, column, cell) =>
       "line {line}: \"{cell}\" in column \"{column}\" isn't a number (see --missing and --skip)"
   }
-}
-
-const usual_gaps: List<Text> = ["", "NA", "N/A", "#N/A", "NaN", "null", "None", "?", "-", "."]
-
-type Cell = number(Number) | gap | other
-
-fn Dialect.parse_cell(self, cell: Str) -> Cell {
-  if @missing.any(spelling => unicode.trim(spelling) == cell) { return :gap }
-  if @parse_number(cell) is some(number) {
-    // A marker such as -999 is often exported as -999.0.
-    is_marker = @missing.any(spelling => @parse_marker(unicode.trim(spelling)) == number)
-    return if is_marker { :gap } else { :number(number) }
-  }
-
-  if usual_gaps.any(spelling => spelling.equals_no_case_ascii(cell)) { :gap } else { :other }
-}
-
-pub fn Dialect.parse_number(self, cell: Str) -> F64? {
-  if not @decimal_comma { return cell.to_float() }
-
-  // Beside decimal commas, a point separates thousands, so 1.500 mustn't be read as 1.5.
-  if cell.has('.') { none } else { cell.replace(",", ".").to_float() }
-}
-
-// A marker may be written as in the table, or with a point, as other numbers in a command are. But
-// beside decimal commas, 1.000 may be a thousand, and mustn't make a gap of every 1.
-fn Dialect.parse_marker(self, spelling: Str) -> F64? {
-  could_be_thousands = spelling.cut('.').1 is some(digits) and digits.size == 3
-  @parse_number(spelling) else if could_be_thousands { none } else { spelling.to_float() }
 }
 
 // What a reader can make out of a name. A viewer runs spaces together, and a control character is
@@ -161,12 +124,17 @@ pub fn parse(text: Str, dialect: Dialect = Dialect {}) -> Dataset {
   mark = separator.guess(text, dialect)
 
   // Trimming copies the whole table, and few tables need it.
-  parse_strictly(text, mark, dialect, was_trimmed: false) catch :malformed(_) {
-    parse_strictly(separator.trim_around_quotes(text, mark), mark, dialect, was_trimmed: true)
+  parse_strictly(text, mark, dialect, has_padded_quotes: false) catch :malformed(_) {
+    parse_strictly(separator.trim_around_quotes(text, mark), mark, dialect, has_padded_quotes: true)
   }
 }
 
-fn parse_strictly(text: Str, mark: csv.Separator, dialect: Dialect, was_trimmed: Bool) -> Dataset {
+fn parse_strictly(
+  text: Str,
+  mark: csv.Separator,
+  dialect: Dialect,
+  has_padded_quotes: Bool,
+) -> Dataset {
   var reader = csv.reader(text, mark)
   if not next_row(edit reader) { fail Problem.no_columns }
 
@@ -197,7 +165,7 @@ fn parse_strictly(text: Str, mark: csv.Separator, dialect: Dialect, was_trimmed:
 
   names_could_be_data = could_be_data(header, drafts, dialect)
   positions = drafts.map(draft => draft.position)
-  layout = Layout { separator: mark, width: names.size, positions, has_padded_quotes: was_trimmed }
+  layout = Layout { separator: mark, width: names.size, positions, has_padded_quotes }
   var columns = List<Column>()
   for draft in take drafts { columns.push(draft.finish()) }
   Dataset { columns, row_count, names_could_be_data, layout }

@@ -1,6 +1,7 @@
 // The thinned table: first how it's written, and then --table through the real main.
 import server/scenarios { CommandResult, read_file, run_command, write_file }
-import ./dataset { Dialect }
+import ./dataset
+import ./dialect { Dialect }
 import ./main { chance_warning, not_a_picture, refusal, weather, with_ids, with_tool, without_ids }
 import ./samples { Mark }
 

@@ -1,6 +1,7 @@
 // Whether the first row is read as names or as data, and when it gets a warning.
 import server/scenarios { CommandResult, run_command }
-import ./dataset { Dialect, Entry, outcome, parse, refusal }
+import ./dataset { Entry, outcome, parse, refusal }
+import ./dialect { Dialect }
 import ./main { weather, with_tool, without_ids }
 import ./samples { Mark }
 

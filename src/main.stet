@@ -5,7 +5,8 @@ import system
 import ./analysis { Cut, NoColumnToKeep, Recipe }
 import ./correlation { Method, MinRows }
 import ./cutting { TooFewGroups }
-import ./dataset { Dialect }
+import ./dataset
+import ./dialect { Dialect }
 import ./distance { Likeness }
 import ./excerpt
 import ./failure { bad_command, bad_table, lost_output }

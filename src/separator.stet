@@ -1,7 +1,7 @@
 // Works out which character separates a table's cells.
 import csv { Separator }
 import unicode
-import ./dataset { Dialect }
+import ./dialect { Dialect }
 
 const choices: List<Separator> = [',', ';', '\t', '|']
 const rows_to_judge = 20

@@ -1,6 +1,7 @@
 // Which separator a table is split at, going by what's then read from it.
 import server/scenarios { CommandResult, run_command, write_file }
-import ./dataset { Column, Entry, Number, first_values, names, outcome, parse, refusal }
+import ./dataset { Column, Entry, first_values, names, outcome, parse, refusal }
+import ./dialect { Number }
 import ./main { chance_warning, with_tool }
 import ./samples { Mark }
 
