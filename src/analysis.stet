@@ -1,8 +1,7 @@
 // Takes a table through each step: scores, clusters, flips, the cut and any thinning.
 part proofs/groups
 
-import printf
-import ./correlation { Correlation, Matrix, Method, MinRows, Pair, score_text }
+import ./correlation { Correlation, Matrix, Method, MinRows }
 import ./cutting { Run }
 import ./dataset { Dataset }
 import ./distance { Distance, Likeness }
@@ -174,64 +173,4 @@ pub fn group_at(groups: [Group], place: Int) -> Group? {
   claim if result is none { not groups.any(group => group.covers(place)) }
 
   groups.first_where(group => group.start <= place < group.end)
-}
-
-fn Analysis.listed_name(self, column: Size) -> Text { printf.replace_control_chars(@names[column]) }
-
-// The four fields that thinning adds to a column's line.
-fn Analysis.listed_fate(self, column: Size, fate: Fate) -> Text {
-  :drop(stand_in) = fate else return "keep\t-\t-\t-"
-  pair = @matrix.pair(column, stand_in)
-  :known(r) = pair.score else panic("twins have a score")
-  "drop\t{@listed_name(stand_in)}\t{score_text(r).replace("−", "-")}\t{pair.shared_rows}"
-}
-
-// A line for each column, in order, with tabs between its fields: its group's number, or - if it's
-// alone, then its name, and then any fate.
-pub fn Analysis.listing(self) -> Text {
-  groups = @groups()
-  var lines = ""
-  for place, column in @tree.columns() {
-    label = group_at(groups, place).map(group => "{group.number}") else "-"
-    lines.add("{label}\t{@listed_name(column)}")
-    if @fate(column) is some(fate) { lines.add("\t{@listed_fate(column, fate)}") }
-    lines.add("\n")
-  }
-
-  lines
-}
-
-// On fewer shared rows than this, unrelated columns often pass for twins.
-const telling_rows = 20
-
-spec fn Analysis.is_dropped_on_few_rows(self, column: Size) -> Bool {
-  column < @names.size
-    and @fate(column) is some(:drop(stand_in))
-    and @matrix.pair(column, stand_in).shared_rows < 20
-}
-
-// Why a column can't be scored even against itself, or why its dropping is in doubt.
-pub fn Analysis.warning(self, column: Size) -> Text? {
-  require column < @names.size
-
-  claim (result is none)
-    == (@matrix.pair(column, column).score is :known(_) and not @is_dropped_on_few_rows(column))
-
-  if @fate(column) is some(:drop(stand_in)) {
-    rows = @matrix.pair(column, stand_in).shared_rows
-    if rows < telling_rows {
-      return "column \"{@names[column]}\" is dropped for \"{@names[stand_in]}\" "
-        + "on only {rows} shared rows, so the match may be chance (see --min-rows)"
-    }
-  }
-
-  own = @matrix.pair(column, column)
-  reason: Text = match own.score {
-    :known(_) => return none
-    :no_variation => "never varies"
-    :too_few_rows if own.shared_rows == 0 => "has no numbers"
-    :too_few_rows => "has fewer than {@recipe.min_rows} numbers"
-  }
-
-  "column \"{@names[column]}\" {reason}, so its pairs are unknown"
 }

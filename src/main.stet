@@ -10,9 +10,11 @@ import ./dialect { Dialect }
 import ./distance { Likeness }
 import ./excerpt
 import ./failure { bad_command, bad_table, lost_output }
+import ./listing
 import ./overwrite
 import ./picture
 import ./thinning { Clash, Threshold }
+import ./warnings
 
 // The result is all that's ever written, and only to a path that was checked against the table.
 claim never uses files except [files.read, io.save_or_print]
@@ -170,13 +172,13 @@ fn run(options: Options) {
 
   found = analyze_table(measurements, options)
   for column in 0..found.names.size {
-    if found.warning(column) is some(warning) { say(warning) }
+    if warnings.for_column(found, column) is some(warning) { say(warning) }
   }
 
   text = if options.table {
     excerpt.without_columns(source, measurements.layout, found.dropped())
   } else if options.list {
-    found.listing()
+    listing.text(found)
   } else {
     picture.svg(found, options.title)
   }

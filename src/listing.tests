@@ -1,4 +1,6 @@
 import unicode
+import ./analysis { Recipe, analyze }
+import ./dataset
 import ./drawings { Sheet }
 import ./samples { Tenths }
 
@@ -12,7 +14,7 @@ test "the list has each column in order, with the number of its group" (sheet: S
     }
   }
 
-  expect found.listing() == expected
+  expect text(found) == expected
 }
 
 test "thinning adds each column's fate to its line, and changes nothing else" (
@@ -25,7 +27,7 @@ test "thinning adds each column's fate to its line, and changes nothing else" (
   fates = thinning.thin(whole.matrix, sheet.likeness, F64(tenths) / 10.0)
   var expected = ""
   for place, column in whole.tree.columns() {
-    expected.add(whole.listing().lines()[place])
+    expected.add(text(whole).lines()[place])
     :drop(stand_in) = fates[column] else {
       expected.add("\tkeep\t-\t-\t-\n")
       continue
@@ -37,12 +39,12 @@ test "thinning adds each column's fate to its line, and changes nothing else" (
     expected.add("\tdrop\tc{stand_in}\t{score}\t{pair.shared_rows}\n")
   }
 
-  expect found.listing() == expected
+  expect text(found) == expected
 }
 
 test "a listed score that rounds to zero has no sign, and its rows have no comma" {
   csv = "a,b\n" + "0,0\n0,1\n1,0\n1,1\n".repeat(300) + "0,1\n"
-  expect analyze(dataset.parse(csv), Recipe { thin: 0.0 }).listing().lines().sorted()
+  expect text(analyze(dataset.parse(csv), Recipe { thin: 0.0 })).lines().sorted()
     == ["-\ta\tkeep\t-\t-\t-", "-\tb\tdrop\ta\t0.00\t1201"]
 }
 
@@ -50,16 +52,16 @@ test "a stand-in is named as on its own line, and can't add a line or a field" {
   found =
     analyze(dataset.parse("\"a\n1\tb\",c\n1,2\n2,4\n3,6\n"), Recipe { min_rows: 3, thin: 1.0 })
   name = "a\u{fffd}1\u{fffd}b"
-  expect found.listing() == "1\t{name}\tkeep\t-\t-\t-\n1\tc\tdrop\t{name}\t1.00\t3\n"
+  expect text(found) == "1\t{name}\tkeep\t-\t-\t-\n1\tc\tdrop\t{name}\t1.00\t3\n"
 }
 
 test "a name can't add a line or a field to the list" {
-  listing = analyze(dataset.parse("\"a\n1\tb\",c\n1,2\n"), Recipe {}).listing()
+  listing = text(analyze(dataset.parse("\"a\n1\tb\",c\n1,2\n"), Recipe {}))
   expect listing.lines().map(line => line.count("\t")) == [1, 1]
 }
 
 test "a name with a line break and one with a tab aren't listed alike" {
-  lines = analyze(dataset.parse("\"a\nb\",\"a\tb\"\n1,2\n"), Recipe {}).listing().lines()
+  lines = text(analyze(dataset.parse("\"a\nb\",\"a\tb\"\n1,2\n"), Recipe {})).lines()
   expect lines[0] != lines[1]
 }
 
@@ -89,7 +91,7 @@ test "a reader can tell every column from the others, in the list and in the pic
   chosen: [Joint; 4],
 ) {
   drawing = drawings.draw(chosen.map(at => "\"a{joints[at]}b\"").join(",") + "\n")
-  listed = drawing.found.listing().lines().map(line => as_seen(line))
+  listed = text(drawing.found).lines().map(line => as_seen(line))
   drawn = drawing.row_names().map(label => as_seen(label.text))
   expect Set.of(listed).size == 4
   expect Set.of(drawn).size == 4
