@@ -21,6 +21,9 @@ pub data Recipe {
   keep: List<Text> = [],  // The names of the columns that thinning keeps first, in turn.
 }
 
+// The command's options take their defaults from this.
+pub const default_recipe = Recipe {}
+
 pub data NoColumnToKeep { name: Text }
 
 // Everything that's shown comes from the one order of the tree's leaves.

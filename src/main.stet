@@ -2,14 +2,14 @@
 import cli
 import io
 import system
-import ./analysis { Cut, NoColumnToKeep, Recipe }
+import ./analysis { Cut, NoColumnToKeep, Recipe, default_recipe }
 import ./correlation { Method, MinRows }
 import ./cutting { TooFewGroups }
 import ./dataset
 import ./dialect { Dialect }
 import ./distance { Likeness }
 import ./excerpt
-import ./failure { bad_command, bad_table, lost_output }
+import ./failure { bad_command, bad_table, lost_output, out_of_reach }
 import ./listing
 import ./overwrite
 import ./picture
@@ -59,9 +59,9 @@ data Options {
   list: Bool,  // list the columns and their groups in place of the picture
   table: Bool,  // give the table without the columns that --thin drops, in place of the picture
   title: Text = picture.default_title,  // the heading of the picture
-  method: Method = :pearson,  // how to score a pair
+  method: Method = default_recipe.method,  // how to score a pair
   signed: Bool,  // keep columns that move in opposite directions apart
-  min_rows: MinRows = 5,  // a pair that shares fewer rows is unknown
+  min_rows: MinRows = default_recipe.min_rows,  // a pair that shares fewer rows is unknown
   groups: GroupCount?,  // cut the tree where it has at least N groups
   cut: Copied?,  // cut the tree at a mean correlation of R (-1.0 to 1.0)
   thin: Threshold?,  // say which columns to keep, and drop their twins at a strength of R or more
@@ -139,14 +139,20 @@ fn parse_table(text: Str, dialect: Dialect) -> dataset.Dataset {
   dataset.parse(text, dialect) catch problem { fail bad_table(problem.message()) }
 }
 
+// Words each refusal of a --groups or a --keep that this table can't meet.
 fn analyze_table(measurements: dataset.Dataset, options: Options) -> analysis.Analysis {
   analysis.analyze(measurements, options.recipe()) catch e {
-    fail bad_table(match e {
+    names = measurements.columns.map(column => column.name)
+    fail out_of_reach(match e {
       TooFewGroups(few) =>
         "no cut of the tree gives more than {few.most.with_noun("group", "groups")}"
       NoColumnToKeep { name } if options.skip.has(name) => "can't keep \"{name}\": it's skipped"
       NoColumnToKeep { name } => "there's no column \"{name}\" to keep"
-      Clash(clash) => clash.message(measurements.columns.map(column => column.name))
+      Clash(:twins(column, earlier)) =>
+        "can't keep both \"{names[earlier]}\" and \"{names[column]}\": they're twins"
+      Clash(:too_patchy(column, twin)) =>
+        "can't keep \"{names[column]}\" in place of its twin \"{names[twin]}\": "
+          + "it has under nine tenths as many values"
     })
   }
 }

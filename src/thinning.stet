@@ -12,16 +12,6 @@ pub type Clash =
   | twins(column: Size, named_earlier: Size)
   | too_patchy(column: Size, twin: Size)  // It can't stand in for this twin, nor be kept beside it.
 
-pub fn Clash.message(self, names: [Text]) -> Text {
-  match self {
-    :twins(column, earlier) =>
-      "can't keep both \"{names[earlier]}\" and \"{names[column]}\": they're twins"
-    :too_patchy(column, twin) =>
-      "can't keep \"{names[column]}\" in place of its twin \"{names[twin]}\": "
-        + "it has under nine tenths as many values"
-  }
-}
-
 spec fn is_twin_of(
   matrix: Matrix,
   likeness: Likeness,
