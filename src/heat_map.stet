@@ -6,12 +6,6 @@ import ./correlation { Pair, score_text }
 import ./frame { Frame }
 import ./palette
 
-// The fill of an unknown cell. It's hatched so that it can't be taken for a score of zero.
-pub const hatching: Html = """
-  <pattern id="unknown" width="4" height="4" patternUnits="userSpaceOnUse" patternTransform="rotate(45)">
-  <rect width="4" height="4" fill="#e2e2e2"/><rect width="1.2" height="4" fill="#969696"/></pattern>
-  """
-
 fn describe(pair: Pair) -> Text {
   rows = pair.shared_rows.with_noun("shared row", "shared rows")
   match pair.score {
@@ -21,6 +15,7 @@ fn describe(pair: Pair) -> Text {
   }
 }
 
+// An unknown cell is filled with the hatching that opening.stet defines.
 fn cell(found: Analysis, frame: Frame, order: [Size], row: Int, column: Int) -> Html {
   (a, b) = (order[row], order[column])
   pair = found.matrix.pair(a, b)

@@ -8,7 +8,7 @@
 // `check_before_scoring` is the other two, since those wait until the table has been parsed.
 import io
 import ./failure { Failure, bad_command, lost_output }
-import ./picture
+import ./opening
 
 // `table` is none if there's no file to compare, as with a pipe.
 pub fn check_before_reading(table: io.Stat?, output: Path?) {
@@ -90,8 +90,12 @@ fn is_earlier_picture(path: Path) -> Bool {
   loop {
     size = min(wanted, file.size())
     start = file.read_exact(0, size) else return false
-    if size < wanted or picture.is_enough_to_judge(start) { return picture.is_own(start) }
-    wanted *= 2
+    match opening.judge(start) {
+      :own => return true
+      :foreign => return false
+      :undecided if size < wanted => return false  // That was the whole file.
+      :undecided => wanted *= 2
+    }
   }
 }
 
@@ -102,7 +106,7 @@ pub spec fn is_replaceable(path: Path) -> Bool {
   })
     or every contents: List<u8> {
       if io.holds(path.display(), contents) {
-        any size in 0..=contents.size { picture.is_own(contents[..size]) }
+        any size in 0..=contents.size { opening.judge(contents[..size]) is :own }
       }
     }
 }

@@ -6,6 +6,7 @@ import ./drawings { Sheet, saved_picture }
 import ./main {
   lengths, not_a_picture, refusal, two_groups, weather, with_ids, with_tool, without_ids,
 }
+import ./picture
 
 test "the table is never overwritten" with scenarios {
   with_tool(() => {
