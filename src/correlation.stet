@@ -365,12 +365,3 @@ pub proof fn pair_is_symmetric(matrix: Matrix, a: Size, b: Size) {
 
   claim identical(matrix.pair(a, b), matrix.pair(b, a))
 }
-
-// Writes a score, with no sign on one that rounds to zero.
-pub fn score_text(r: Correlation, places: Int = 2) -> Text {
-  digits = r.abs().to_fixed(places)
-  if r < 0.0 and digits.bytes.any(digit => digit is '1'..='9') { "−{digits}" } else { digits }
-}
-
-// Reads a number as the picture writes it, or with a hyphen for its minus sign.
-pub fn read_score(text: Str) -> F64? { text.replace("−", "-").to_float() }

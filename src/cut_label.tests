@@ -1,7 +1,6 @@
 // The number beside the cut's line, and giving it back as --cut.
 import server/scenarios { CommandResult, read_file, run_command, write_file }
 import ./analysis { Recipe }
-import ./distance
 import ./drawings { Sheet, saved_picture }
 import ./main { with_tool }
 import ./samples

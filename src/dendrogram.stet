@@ -2,11 +2,11 @@
 import markup
 import ./analysis { Analysis, Group, group_at }
 import ./branches { Arm, Bracket, steps_per_leaf }
-import ./correlation { read_score, score_text }
-import ./cutting
+import ./cut_label
 import ./distance { Distance, Height, Likeness, unknown_height }
 import ./frame { Frame }
 import ./palette
+import ./score_text
 
 const gap = 6  // Between the leaves and the matrix.
 const axis_length = 180
@@ -42,7 +42,7 @@ fn axis(likeness: Likeness, frame: Frame) -> Html {
   ticks: List<Html> = List.filled_by(5, quarter => {
     height = likeness.farthest() * quarter / 4
     x = x_of(height, likeness)
-    label = score_text(distance.similarity(height)).without_trailing_zeros()
+    label = score_text.for_picture(distance.similarity(height)).without_trailing_zeros()
     tick: Html = """
       <line x1="{x}" x2="{x}" y1="0" y2="{y}" stroke="#eee"/>
       <line x1="{x}" x2="{x}" y1="{y}" y2="{y + 4}" stroke="#999"/>
@@ -68,27 +68,12 @@ fn cut_height(brackets: [Bracket], found: Analysis) -> Distance {
   (found.level + min(above else unknown_height, found.recipe.likeness.farthest())) / 2
 }
 
-// The line's correlation, rounded to the fewest decimals, from two, with which --cut gives the same
-// groups.
-fn cut_label(height: Distance, found: Analysis) -> Text {
-  r = distance.similarity(height)
-  for places in 2..=6 {
-    // A half that's rounded down may land on the next fork, so it's also tried rounded up.
-    for label in [r, min(r + 1e-9, 1.0)].map(near => score_text(near, places)) {
-      level = found.recipe.likeness.distance(read_score(label) else panic("a label is a number"))
-      if cutting.cut(found.tree, level) == found.runs { return label }
-    }
-  }
-
-  panic("six decimals give the line's own height")
-}
-
 fn cut_line(height: Distance, found: Analysis, frame: Frame) -> Html {
   x = x_of(height, found.recipe.likeness)
   """
     <g id="cut" font-size="10" text-anchor="middle" fill="#555">
     <line x1="{x}" x2="{x}" y1="-4" y2="{frame.side + 8}" stroke="#555" stroke-dasharray="5 4"/>
-    <text x="{x}" y="-8">cut at {cut_label(height, found)}</text>
+    <text x="{x}" y="-8">cut at {cut_label.number(height, found)}</text>
     </g>
 
     """

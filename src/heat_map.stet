@@ -2,14 +2,15 @@
 import colors { Color }
 import markup
 import ./analysis { Analysis, Group, group_at }
-import ./correlation { Pair, score_text }
+import ./correlation { Pair }
 import ./frame { Frame }
 import ./palette
+import ./score_text
 
 fn describe(pair: Pair) -> Text {
   rows = pair.shared_rows.with_noun("shared row", "shared rows")
   match pair.score {
-    :known(r) => "{score_text(r)} from {rows}"
+    :known(r) => "{score_text.for_picture(r)} from {rows}"
     :too_few_rows => "unknown, with only {rows}"
     :no_variation => "unknown, with no variation in {rows}"
   }
@@ -28,7 +29,7 @@ fn cell(found: Analysis, frame: Frame, order: [Size], row: Int, column: Int) -> 
     "<rect x='{x}' y='{y}' width='{size}' height='{size}' fill='{palette.shade(r)}'>{tip}</rect>\n"
   if not frame.has_room_for_numbers() { return square }
   (across, down) = (frame.middle(column), frame.middle(row))
-  "{square}<text x='{across}' y='{down}' dy='.35em' fill='{palette.ink_on(r)}' pointer-events='none'>{score_text(r)}</text>\n"
+  "{square}<text x='{across}' y='{down}' dy='.35em' fill='{palette.ink_on(r)}' pointer-events='none'>{score_text.for_picture(r)}</text>\n"
 }
 
 pub fn cells(found: Analysis, frame: Frame) -> Html {

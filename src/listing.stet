@@ -1,7 +1,7 @@
 // Writes what --list gives.
 import printf
 import ./analysis { Analysis, group_at }
-import ./correlation { score_text }
+import ./score_text
 import ./thinning { Fate }
 
 // A line for each column, in order, with tabs between its fields: its group's number, or - if it's
@@ -28,5 +28,5 @@ fn fate_fields(found: Analysis, column: Size, fate: Fate) -> Text {
   :drop(stand_in) = fate else return "keep\t-\t-\t-"
   pair = found.matrix.pair(column, stand_in)
   :known(r) = pair.score else panic("twins have a score")
-  "drop\t{name_field(found, stand_in)}\t{score_text(r).replace("−", "-")}\t{pair.shared_rows}"
+  "drop\t{name_field(found, stand_in)}\t{score_text.for_list(r)}\t{pair.shared_rows}"
 }

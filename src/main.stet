@@ -13,6 +13,7 @@ import ./failure { bad_command, bad_table, lost_output, out_of_reach }
 import ./listing
 import ./overwrite
 import ./picture
+import ./score_text
 import ./thinning { Clash, Threshold }
 import ./warnings
 
@@ -39,16 +40,16 @@ claim before io.save_or_print(output, _) {
 
 type GroupCount = Int where it >= 1
 
-// A number that may have been copied from the picture, whose minus sign isn't a hyphen.
-data Copied { number: F64 }
+// The value of --cut. It may have been copied from the picture, whose minus sign isn't a hyphen.
+data CutValue { number: F64 }
 
-Copied is Shown {
+CutValue is Shown {
   fn text(self) -> Text { "{@number}" }
 }
 
-Copied is FromText {
+CutValue is FromText {
   misfit = "has to be a number, such as 0.5 or 1e-8"
-  fn read(text: Str) -> Copied? { Copied { number: try correlation.read_score(text) } }
+  fn read(text: Str) -> CutValue? { CutValue { number: try score_text.read(text) } }
 }
 
 // Draws a table's correlations as an SVG heat map, with related columns in blocks beside a tree.
@@ -63,7 +64,7 @@ data Options {
   signed: Bool,  // keep columns that move in opposite directions apart
   min_rows: MinRows = default_recipe.min_rows,  // a pair that shares fewer rows is unknown
   groups: GroupCount?,  // cut the tree where it has at least N groups
-  cut: Copied?,  // cut the tree at a mean correlation of R (-1.0 to 1.0)
+  cut: CutValue?,  // cut the tree at a mean correlation of R (-1.0 to 1.0)
   thin: Threshold?,  // say which columns to keep, and drop their twins at a strength of R or more
   keep: List<Text>,  // have --thin keep this column, and drop its twins
   no_header: Bool,  // read the first row as data, and name the columns "column 1" and so on

@@ -1,7 +1,6 @@
 // These tests read the SVG back, and check what a viewer would see.
 import colors
 import ./analysis { Recipe }
-import ./correlation
 import ./drawings { Drawing, Sheet, draw, each_wide_drawing, wide_table }
 import ./palette
 import ./samples { Tenths }
@@ -232,7 +231,6 @@ test "a cell's tooltip gives its score, or why it has none" {
   expect picture.contains("<title>a × b: −0.50 from 3 shared rows</title>")
   expect picture.contains("<title>a × flat: unknown, with no variation in 3 shared rows</title>")
   expect picture.contains("<title>few × b: unknown, with only 2 shared rows</title>")
-  expect correlation.score_text(-0.004) == "0.00"
 }
 
 test "a name can't break the picture" {
