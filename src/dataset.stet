@@ -59,7 +59,6 @@ fn look(name: Str) -> Text {
 fn column_names(header: [Text]) -> List<Text> {
   // No two columns can be mistaken for each other, or be skipped by one name.
   claim result.size == header.size
-  claim every at, name in result { not result[..at].has(name) }
   claim every at, name in result {
     every earlier in result[..at] { look(earlier) != look(name) }
   }
